@@ -1,0 +1,46 @@
+// Chord names, such as G, F#m7 and D/F#.
+import ./note { Note, read_note }
+
+// What follows the root, such as "m7" or "sus4". It's kept as it was typed.
+pub type Quality = Text where is_quality(it)
+
+pub data Chord { root: Note, quality: Quality = "", bass: Note? = none }
+
+// A word comes before any other that it starts with.
+const quality_words: List<Text> = [
+  "maj", "Maj", "min", "dim", "aug", "sus", "add", "alt", "no", "m", "M", "6/9",
+  "13", "11", "9", "7", "6", "5", "4", "3", "2",
+  "+", "-", "°", "ø", "Δ", "(", ")", ",", "#", "b",
+]
+
+// A quality can't start with a sharp or a flat, which would be read as part of the root: if C# with
+// the quality b5 moved down to C, its name would be Cb5.
+fn is_quality(text: Str) -> Bool {
+  if text.starts_with("#") or text.starts_with("b") { return false }
+  var rest = text
+  while not rest.is_empty() {
+    word = quality_words.first_where(each => rest.starts_with(each)) else return false
+    rest = rest.trim_prefix(word)
+  }
+
+  true
+}
+
+// Returns none if `name` isn't a chord's name. The notes may be in lower case.
+pub fn Chord.parse(name: Str) -> Chord? {
+  (root, rest) = try read_note(name)
+  (quality, bass) = split_off_bass(rest)
+  Chord { root, quality: try Quality.of(quality.replace("♯", "#").replace("♭", "b")), bass }
+}
+
+fn split_off_bass(text: Str) -> (Str, Note?) {
+  (before, after) = text.cut_last('/')
+  if after is some(name) and read_note(name) is some((bass, "")) { return (before, bass) }
+  (text, none)
+}
+
+pub fn Chord.name(self) -> Text {
+  var name = "{@root.name()}{@quality}"
+  if @bass is some(bass) { name.add("/{bass.name()}") }
+  name
+}
