@@ -168,3 +168,21 @@ pub fn Row.word_line(self, cells: [Cell]) -> Text {
 fn takes_hyphen(cell: Cell) -> Bool {
   cell is :letter(_, _) and not cell.is_space() and letter_width(cell) == 1
 }
+
+// The index of the row that shows the position `at`, which may be the end of a line.
+pub fn row_holding(rows: [Row], at: Size) -> Size {
+  rows.partition_point(row => row.start <= at) - 1
+}
+
+// The column of the position `at`, which is in this row or at its end.
+pub fn Row.column_of(self, cells: [Cell], at: Size) -> Int {
+  if at < @end() { return @columns[at - @start] }
+  if @columns.last() is some(last) { last + letter_width(cells[at - 1]) } else { 0 }
+}
+
+// The position in this row that's at `column`, or else nearest to it on the left.
+pub fn Row.position_at(self, cells: [Cell], column: Int) -> Size {
+  ends_line = cells.get(@end()) is none | some(:line_end)
+  if ends_line and column >= @column_of(cells, @end()) { return @end() }
+  @start + (@columns.find_last_where(each => each <= column) else 0)
+}

@@ -1,0 +1,89 @@
+// A song with a cursor in it, and what the user can do there. It knows nothing about keys.
+import unicode
+import ./chord { Chord }
+import ./layout
+import ./lyric { Cell }
+import ./motion { Motion }
+import ./song { Song }
+
+pub type Editor {
+  pub readonly song: Song,
+  pub readonly cursor: Size = 0,
+  // The column that Up and Down aim for, so that a short line on the way doesn't change it.
+  goal_column: Int? = none,
+  // Each word that's typed takes one waiting chord, and leaves the rest for the words after it.
+  word_has_chord: Bool = false,
+}
+
+pub fn Editor.new(take song: Song) -> Editor { Editor { song } }
+
+fn Editor.place_cursor(edit self, at: Size) {
+  @cursor = at
+  @goal_column = none
+  @word_has_chord = false
+}
+
+pub fn Editor.move(edit self, motion: Motion) { @place_cursor(motion.from(@song.cells, @cursor)) }
+
+// Moves down by `count` rows, or up if it's negative, in a lyric that's wrapped at `width`.
+pub fn Editor.move_by_rows(edit self, count: Int, width: Size) {
+  rows = layout.rows_of(@song.cells, width)
+  from = layout.row_holding(rows, @cursor)
+  column = @goal_column else rows[from].column_of(@song.cells, @cursor)
+  @place_cursor(rows[(from + count).clamp(0, rows.size - 1)].position_at(@song.cells, column))
+  @goal_column = column
+}
+
+pub fn Editor.type_char(edit self, char: Char) {
+  if char.is_unsafe_to_print() { return }
+  if lyric.extend_letter(edit @song.cells, @cursor, char) { return }
+  can_be_sung = unicode.is_letter(char) or unicode.is_digit(char)
+  lyric.add_letter(edit @song.cells, @cursor, "{char}", can_be_sung and not @word_has_chord)
+  word_has_chord = char != ' ' and (@word_has_chord or @chord_at_cursor() is not none)
+  @place_cursor(@cursor + 1)
+  @word_has_chord = word_has_chord
+}
+
+pub fn Editor.insert(edit self, cells: [Cell]) {
+  lyric.splice(edit @song.cells, @cursor, @cursor, cells)
+  @place_cursor(@cursor + cells.size)
+}
+
+// An erased letter's chord waits after the cursor, so holding Backspace down loses no chord.
+pub fn Editor.backspace(edit self) {
+  if @cursor == 0 { return }
+  @place_cursor(@cursor - 1)
+  erase_cell(edit @song.cells, @cursor)
+}
+
+// This passes over waiting chords to the letter after them, for the same reason.
+pub fn Editor.delete(edit self) {
+  rest = @song.cells[@cursor..]
+  if rest.is_empty() { return }
+  next = rest.find_where(cell => cell is not :waiting(_))
+  skipped = if next is some(n) and rest[n] is :letter(_, _) { n } else { 0 }
+  erase_cell(edit @song.cells, @cursor + skipped)
+  @place_cursor(@cursor)
+}
+
+// Erases a letter and leaves its chord waiting, or removes a line's end or a waiting chord.
+fn erase_cell(edit cells: List<Cell>, at: Size) {
+  if cells[at] is :waiting(_) {
+    lyric.splice(edit cells, at, at + 1, [])
+  } else {
+    lyric.erase(edit cells, at, at + 1)
+  }
+}
+
+pub fn Editor.chord_at_cursor(self) -> Chord? { (try @song.cells.get(@cursor)).chord() }
+
+pub fn Editor.pin(edit self, chord: Chord) {
+  lyric.pin(edit @song.cells, @cursor, chord)
+  @place_cursor(@cursor)
+}
+
+pub fn Editor.unpin(edit self) {
+  if @chord_at_cursor() is none { return }
+  lyric.unpin(edit @song.cells, @cursor, @cursor + 1)
+  @place_cursor(@cursor)
+}

@@ -1,0 +1,97 @@
+import ./notation { cells_from, chord_named, notation_of }
+
+// The | in `notation` is the cursor.
+fn editing(notation: Str) -> Editor {
+  cells = cells_from(notation.replace("|", ""))
+  Editor { song: Song { cells }, cursor: cells_from(notation.cut('|').0).size }
+}
+
+fn Editor.shown(self) -> Text {
+  "{notation_of(@song.cells[..@cursor])}|{notation_of(@song.cells[@cursor..])}"
+}
+
+fn Editor.type_text(edit self, text: Str) {
+  for char in text.chars { @type_char(char) }
+}
+
+test "typing and joining lines leave chords over their letters" {
+  var editor = editing("how\n|[G]sweet")
+  editor.backspace()
+  editor.type_text(" very ")
+  editor.insert([:line_end])
+  expect editor.shown() == "how very \n|[G]sweet"
+}
+
+test "a word that's erased and retyped keeps its chord, whichever key erased it" {
+  var backward = editing("the [G]sound| of"), forward = editing("the |[G]sound of")
+  for _ in 0..5 {
+    backward.backspace()
+    forward.delete()
+  }
+
+  expect backward.shown() == "the |[G]_ of" and forward.shown() == "the |[G]_ of"
+  backward.type_text("“voice”")
+  expect backward.shown() == "the “[G]voice”| of"
+}
+
+test "when a line is rewritten, each new word takes one chord" {
+  var editor = editing("[G]one [C]two [D]six|")
+  for _ in 0..11 { editor.backspace() }
+  editor.type_text("here we")
+  expect editor.shown() == "[G]here [C]we|[D]_"
+}
+
+test "a slip is mended in a word that has two chords" {
+  var editor = editing("[G]Ama[C]x|ing")
+  editor.backspace()
+  editor.type_text("z")
+  expect editor.shown() == "[G]Ama[C]z|ing"
+}
+
+test "a waiting chord is erased from behind, or from in front at the end of a line" {
+  var editor = editing("a[G]_|[C]_\nb")
+  editor.backspace()
+  expect editor.shown() == "a|[C]_\nb"
+  editor.delete()
+  expect editor.shown() == "a|\nb"
+}
+
+test "a chord that's pinned ahead of the words goes to the next word" {
+  var editor = editing("oh |")
+  editor.pin(chord_named("Am"))
+  editor.type_text("say")
+  expect editor.shown() == "oh [Am]say|"
+}
+
+test "there's nothing to erase or unpin at the ends of a song" {
+  var editor = editing("|")
+  editor.backspace()
+  editor.delete()
+  editor.unpin()
+  expect editor.shown() == "|"
+}
+
+fn after_moving(notation: Str, motion: Motion) -> Text {
+  var editor = editing(notation)
+  editor.move(motion)
+  editor.shown()
+}
+
+test "the cursor moves by words and by chords" {
+  expect after_moving("one  tw|o\nsix", :word_left) == "one  |two\nsix"
+  expect after_moving("one  tw|o\nsix", :word_right) == "one  two\n|six"
+  expect after_moving("|[G]a b[C]c", :next_chord) == "[G]a b|[C]c"
+  expect after_moving("[G]a b|[C]c", :next_chord) == "[G]a b|[C]c"
+  expect after_moving("[G]a b|[C]c", :previous_chord) == "|[G]a b[C]c"
+  expect after_moving("|", each(Motion.all)) == "|"
+}
+
+test "Up and Down keep their column, through short, spread and wrapped rows" {
+  var editor = editing("abcdef|g\na\n[Cmaj7]a [G]bcd efghij")
+  editor.move_by_rows(1, 10)
+  expect editor.shown() == "abcdefg\na|\n[Cmaj7]a [G]bcd efghij"
+  editor.move_by_rows(1, 10)
+  expect editor.shown() == "abcdefg\na\n[Cmaj7]a |[G]bcd efghij"
+  editor.move_by_rows(5, 10)
+  expect editor.shown() == "abcdefg\na\n[Cmaj7]a [G]bcd efgh|ij"
+}
