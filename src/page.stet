@@ -1,0 +1,122 @@
+// The middle of the screen, where the song is written.
+import extra/term_ui as ui
+import extra/tui { Event, Frame, Key, Mods, Style }
+import ./app { App }
+import ./editor { Editor }
+import ./layout { Row }
+import ./lyric { Cell }
+import ./motion { Motion }
+
+pub const chord_style = Style { color: :cyan, bold: true }
+const waiting_style = Style { color: :yellow, bold: true }
+
+// The columns on each side of the lyric. The cursor uses the right one after a full row.
+const margin = 2
+
+pub fn show(edit app: App) {
+  ui.with_size((columns, height) => {
+    width = max(columns - 2 * margin, 1)
+    if app.mode is :writing {
+      ui.on_event(event => handle(edit app.editor, event, width, height))
+    }
+
+    ui.canvas((edit frame) => draw(edit frame, edit app, width))
+  })
+}
+
+table motion_for(key: Key, has_ctrl: Bool) -> Motion? {
+  :left  | false => :left
+  :left  | true  => :word_left
+  :right | false => :right
+  :right | true  => :word_right
+  :home  | false => :line_start
+  :home  | true  => :song_start
+  :end   | false => :line_end
+  :end   | true  => :song_end
+  _      | _     => none
+}
+
+// Returns false for an event that isn't for the lyric.
+fn handle(edit editor: Editor, event: Event, width: Size, height: Size) -> Bool {
+  // A row with chords takes two lines, so this many always fit.
+  rows_per_page = max(height / 2, 1)
+  match event {
+    :key(:char(char), :plain) => editor.type_char(char)
+    :key(:enter, :plain) | :key(:char('j'), :ctrl) => editor.insert([:line_end])
+    :key(:backspace, _) | :key(:char('h'), :ctrl) => editor.backspace()
+    :key(:delete, _) => editor.delete()
+    :key(:char('d'), :ctrl) => editor.unpin()
+    :key(:tab, mods) => editor.move(if mods.has_shift { :previous_chord } else { :next_chord })
+    :key(:up, _) => editor.move_by_rows(-1, width)
+    :key(:down, _) => editor.move_by_rows(1, width)
+    :key(:page_up, _) => editor.move_by_rows(-rows_per_page, width)
+    :key(:page_down, _) => editor.move_by_rows(rows_per_page, width)
+    :key(key, mods) => editor.move(motion_for(key, mods.has_ctrl) else return false)
+    :paste(text) => editor.insert(lyric.cells_of(text))
+    else => return false
+  }
+
+  true
+}
+
+fn lines_of(row: Row, cells: [Cell]) -> Size {
+  if row.has_chords(cells) { 2 } else { 1 }
+}
+
+// Scrolls as little as it takes to show the row `wanted`, with its chords. It goes by whole rows,
+// so that the edge of the screen doesn't part chords from their words.
+fn top_row_showing(wanted: Size, top_row: Size, rows: [Row], cells: [Cell], height: Size) -> Size {
+  var top = wanted, used = lines_of(rows[wanted], cells)
+  while top > top_row and used + lines_of(rows[top - 1], cells) <= height {
+    top -= 1
+    used += lines_of(rows[top], cells)
+  }
+
+  top
+}
+
+fn draw(edit frame: Frame, edit app: App, width: Size) {
+  cells = app.editor.song.cells
+  rows = layout.rows_of(cells, width)
+  cursor_row = layout.row_holding(rows, app.editor.cursor)
+  app.top_row = top_row_showing(cursor_row, app.top_row, rows, cells, frame.rows)
+
+  var line = -1
+  for index in app.top_row..rows.size {
+    row = rows[index]
+    line += lines_of(row, cells)
+    if line >= frame.rows { break }
+    draw_row(edit frame, line, row, app)
+    if index == cursor_row and app.mode is :writing {
+      frame.cursor = (margin + row.column_of(cells, app.editor.cursor), line)
+    }
+  }
+
+  if cells.is_empty() {
+    hint = "Type the words. Press Ctrl-K on a letter to put a chord over it."
+    frame.put(margin, 0, hint, Style { dim: true })
+  }
+}
+
+// Draws the row's words on `line`, and its chords above them.
+fn draw_row(edit frame: Frame, line: Int, row: Row, app: App) {
+  cells = app.editor.song.cells
+
+  // The letters cover all of this but the hyphens in a spread word.
+  frame.put(margin, line, row.word_line(cells), Style { dim: true })
+  for i, cell in cells[row.start..row.end()] {
+    column = margin + row.columns[i]
+    is_marked = app.mode is :naming_chord(_) and row.start + i == app.editor.cursor
+    match cell {
+      :letter(text, chord) => {
+        frame.put(column, line, text, Style { underline: chord is not none, reverse: is_marked })
+        if chord is some(pinned) { frame.put(column, line - 1, pinned.name(), chord_style) }
+      }
+      :waiting(chord) => {
+        frame.put(column, line, "_", Style { ..waiting_style, reverse: is_marked })
+        frame.put(column, line - 1, chord.name(), waiting_style)
+      }
+      :line_end => {}
+    }
+  }
+}

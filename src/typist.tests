@@ -1,0 +1,44 @@
+// Runs the whole view with no terminal.
+import extra/term_ui as ui
+import extra/tui { Frame }
+import ./app { App }
+import ./notation { cells_from, notation_of }
+import ./song { Song }
+import ./view
+
+pub const up = "\x1b[A"
+pub const down = "\x1b[B"
+pub const right = "\x1b[C"
+pub const left = "\x1b[D"
+pub const home = "\x1b[H"
+pub const escape = "\x1b"
+
+pub fn ctrl(letter: u8) -> Text { "{Char(letter & 0x1f)}" }
+
+pub type Typist { pub app: App, pub session: ui.Session }
+
+pub fn Typist.new(notation: Str = "", size: (Int, Int) = (80, 24)) -> Typist {
+  var typist = Typist {
+    app: App.new(Song { cells: cells_from(notation) }),
+    session: ui.Session.new(size),
+  }
+
+  _ = typist.frame()
+  typist
+}
+
+pub fn Typist.frame(edit self) -> Frame {
+  @session.render((edit provider) => with ui.View = edit provider { view.show(edit @app) })
+}
+
+pub fn Typist.press(edit self, keys: Str) {
+  @session.send_keys(keys)
+  _ = @frame()
+}
+
+// Whether the screen has this text, whose lines are compared without their trailing spaces.
+pub fn Typist.sees(edit self, text: Str) -> Bool {
+  @frame().text().lines().map(line => line.trim_end()).join("\n").contains(text)
+}
+
+pub fn Typist.lyric(self) -> Text { notation_of(@app.editor.song.cells) }
