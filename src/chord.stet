@@ -44,3 +44,15 @@ pub fn Chord.name(self) -> Text {
   if @bass is some(bass) { name.add("/{bass.name()}") }
   name
 }
+
+// The three notes that a chord is built on. A suspended chord or a power chord has no third.
+pub type Triad = major | minor | diminished | no_third
+
+pub fn Chord.triad(self) -> Triad {
+  if ["dim", "°", "ø"].any(word => @quality.starts_with(word)) { return :diminished }
+  if @quality.starts_with("-") or (@quality.starts_with("m") and not @quality.starts_with("maj")) {
+    return if @quality.contains("b5") { :diminished } else { :minor }
+  }
+
+  if @quality == "5" or @quality.contains("sus") { :no_third } else { :major }
+}
