@@ -7,6 +7,8 @@ pub type Mode =
   | writing
   // The name that has been typed so far.
   | naming_chord(Text)
+  // The selected row of the list of keys.
+  | choosing_key(Size)
 
 pub data App {
   editor: Editor,

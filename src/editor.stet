@@ -87,3 +87,5 @@ pub fn Editor.unpin(edit self) {
   lyric.unpin(edit @song.cells, @cursor, @cursor + 1)
   @place_cursor(@cursor)
 }
+
+pub fn Editor.transpose(edit self, semitones: Int) { @song = @song.transposed(semitones) }

@@ -1,4 +1,52 @@
 // A song, which is all that's saved.
-import ./lyric { Cell }
+import ./chord { Chord }
+import ./key { Key, chord_suits, is_moved }
+import ./lyric { Cell, chords_in }
 
 pub data Song { cells: List<Cell> = [] }
+
+// The key that the chords are written in. A song with no chords has none.
+pub fn Song.key(self) -> Key? { key.guess(chords_in(@cells)) }
+
+// The different chords, in the order that they first appear.
+pub fn Song.chords(self) -> List<Chord> { Set.of(chords_in(@cells)).keys() }
+
+// The song without its words, which is quicker to try in many keys.
+pub fn Song.summary(self) -> Song {
+  Song { ..self, cells: chords_in(@cells).map(chord => Cell.waiting(chord)) }
+}
+
+// Every cell has the letter that it had, and its chord, if any, is that much higher.
+spec fn are_moved(before: [Cell], after: [Cell], semitones: Int) -> Bool {
+  after.size == before.size and every i in 0..before.size {
+    match (before[i], after[i]) {
+      (:letter(was, none), :letter(now, none)) => now == was
+      (:letter(was, some(a)), :letter(now, some(b))) => now == was and is_moved(a, b, semitones)
+      (:waiting(a), :waiting(b)) => is_moved(a, b, semitones)
+      (:line_end, :line_end) => true
+      else => false
+    }
+  }
+}
+
+// A shift of whole octaves leaves the chords as they were typed.
+pub fn Song.transposed(self, semitones: Int) -> Song {
+  claim are_moved(@cells, result.cells, semitones)
+  claim if semitones % 12 != 0 and @key() is some(from) {
+    every cell in result.cells {
+      if cell.chord() is some(chord) { chord_suits(chord, from.moved(semitones)) }
+    }
+  }
+
+  if semitones % 12 == 0 { return self }
+  target = (@key() else return self).moved(semitones)
+  Song { cells: @cells.map(cell => transpose_cell(cell, semitones, target)) }
+}
+
+fn transpose_cell(cell: Cell, semitones: Int, target: Key) -> Cell {
+  match cell {
+    :letter(text, some(chord)) => :letter(text, key.transpose(chord, semitones, target))
+    :waiting(chord) => :waiting(key.transpose(chord, semitones, target))
+    :letter(_, none) | :line_end => cell
+  }
+}

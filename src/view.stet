@@ -1,9 +1,13 @@
 // What the screen shows around the song, and the keys that aren't for typing it.
 import extra/term_ui as ui
-import extra/tui { Run, Style }
+import extra/tui { Style }
 import ./app { App }
+import ./hints
+import ./key_dialog
 import ./page
+import ./song { Song }
 
+const bar_style = Style { reverse: true }
 const notice_style = Style { color: :yellow }
 
 // This runs again after every key or timer, so change the state only inside a handler.
@@ -13,10 +17,12 @@ pub fn show(edit app: App) {
     false
   })
 
+  title_bar(app.editor.song)
   page.show(edit app)
   ui.column(padding: (1, 0), () => match app.mode {
     :writing => commands(edit app)
     :naming_chord(_) => chord_prompt(edit app)
+    :choosing_key(selected) => key_dialog.show(edit app, selected)
   })
 
   if is_ctrl('q') { ui.quit() }
@@ -24,21 +30,18 @@ pub fn show(edit app: App) {
 
 fn is_ctrl(letter: Char) -> Bool { ui.is_pressed(:char(letter), mods: :ctrl) }
 
-// A line of keys, each with what it does.
-fn key_hints(hints: [(Str, Str)]) {
-  var runs = List<Run>()
-  for (key, action) in hints {
-    runs.push(Run { text: key, style: Style { bold: true } })
-    runs.push(Run { text: " {action}  ", style: Style { dim: true } })
-  }
-
-  ui.styled_text(runs, wraps: false)
+fn title_bar(song: Song) {
+  ui.row(padding: (1, 0), style: bar_style, () => {
+    ui.label("Chords Above the Words", style: Style { ..bar_style, bold: true }, width: :fill)
+    if song.key() is some(key) { ui.label("Key of {key.name()}", style: bar_style) }
+  })
 }
 
 fn commands(edit app: App) {
   ui.label(if app.notice.is_empty() { cursor_hint(app) } else { app.notice }, style: notice_style)
-  key_hints([("^K", "chord"), ("^Q", "quit")])
+  hints.show([("^K", "chord"), ("^T", "key"), ("^Q", "quit")])
   if is_ctrl('k') { app.mode = :naming_chord("") }
+  if is_ctrl('t') { key_dialog.open(edit app) }
 }
 
 fn cursor_hint(app: App) -> Text {

@@ -38,7 +38,7 @@ test "a narrower window wraps the words with their chords, and the cursor follow
   user.press("\t\t")
   user.session.resize((24, 10))
   expect user.sees("   G\n  Amazing grace, how\n    C\n    sweet\n")
-  expect user.frame().cursor == (4, 3)
+  expect user.frame().cursor == (4, 4)
 }
 
 test "scrolling never shows chords without their words, or words without their chords" {

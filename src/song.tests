@@ -1,0 +1,19 @@
+import ./notation { cells_from, notation_of }
+
+fn song(notation: Str) -> Song { Song { cells: cells_from(notation) } }
+
+test "transposing moves every chord, and leaves each over its letter" {
+  higher = song("A[G]mazing [D/F#]grace[Em7]_\n[G]how").transposed(3)
+  expect notation_of(higher.cells) == "A[Bb]mazing [F/A]grace[Gm7]_\n[Bb]how"
+}
+
+test "going through all twelve keys brings a song back as it was" {
+  original = song("[D]a[Bm]b[F#7/A#]c[G]d[Bb]e[C]f[A7]g[D]h")
+  var current = original
+  for _ in 0..12 { current = current.transposed(1) }
+  expect current == original
+}
+
+test "a song with no chords has no key, and transposing leaves it alone" {
+  expect song("la").key() is none and song("la").transposed(1) == song("la")
+}
