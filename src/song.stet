@@ -1,12 +1,23 @@
 // A song, which is all that's saved.
+import ./capo { Fret, Shape }
 import ./chord { Chord }
 import ./key { Key, chord_suits, is_moved }
 import ./lyric { Cell, chords_in }
 
-pub data Song { cells: List<Cell> = [] }
+// The chords are the ones that the hand plays, so with a capo the song sounds higher than they
+// read.
+pub data Song { cells: List<Cell> = [], capo: Fret = 0 }
 
 // The key that the chords are written in. A song with no chords has none.
 pub fn Song.key(self) -> Key? { key.guess(chords_in(@cells)) }
+
+// The key that the singers hear.
+pub fn Song.sounding_key(self) -> Key? {
+  if @capo == 0 { @key() } else { (try @key()).moved(@capo) }
+}
+
+// The different chords that the singers hear.
+pub fn Song.sounds(self) -> List<Shape> { capo.shapes_of(@with_capo(0).chords()) }
 
 // The different chords, in the order that they first appear.
 pub fn Song.chords(self) -> List<Chord> { Set.of(chords_in(@cells)).keys() }
@@ -31,7 +42,7 @@ spec fn are_moved(before: [Cell], after: [Cell], semitones: Int) -> Bool {
 
 // A shift of whole octaves leaves the chords as they were typed.
 pub fn Song.transposed(self, semitones: Int) -> Song {
-  claim are_moved(@cells, result.cells, semitones)
+  claim are_moved(@cells, result.cells, semitones) and result.capo == @capo
   claim if semitones % 12 != 0 and @key() is some(from) {
     every cell in result.cells {
       if cell.chord() is some(chord) { chord_suits(chord, from.moved(semitones)) }
@@ -40,7 +51,20 @@ pub fn Song.transposed(self, semitones: Int) -> Song {
 
   if semitones % 12 == 0 { return self }
   target = (@key() else return self).moved(semitones)
-  Song { cells: @cells.map(cell => transpose_cell(cell, semitones, target)) }
+  Song { ..self, cells: @cells.map(cell => transpose_cell(cell, semitones, target)) }
+}
+
+// Moves the capo, and rewrites the chords so that the song sounds the same.
+pub fn Song.with_capo(self, fret: Fret) -> Song {
+  claim result.capo == fret and are_moved(@cells, result.cells, @capo - fret)
+  claim every i in 0..@cells.size {
+    if @cells[i].chord() is some(was) {
+      result.cells[i].chord() is some(now)
+        and (now.root.pitch() + result.capo) % 12 == (was.root.pitch() + @capo) % 12
+    }
+  }
+
+  Song { ..@transposed(@capo - fret), capo: fret }
 }
 
 fn transpose_cell(cell: Cell, semitones: Int, target: Key) -> Cell {

@@ -17,3 +17,10 @@ test "going through all twelve keys brings a song back as it was" {
 test "a song with no chords has no key, and transposing leaves it alone" {
   expect song("la").key() is none and song("la").transposed(1) == song("la")
 }
+
+test "a capo changes the chords that are played, and not the key that's heard" {
+  clamped = song("[Bb]one [Eb]two [F/A]three [Bb]four").with_capo(3)
+  expect notation_of(clamped.cells) == "[G]one [C]two [D/F#]three [G]four"
+  expect clamped.sounding_key().map(key => key.name()) == "Bb"
+  expect notation_of(clamped.with_capo(1).cells) == "[A]one [D]two [E/G#]three [A]four"
+}

@@ -1,0 +1,66 @@
+// Which capo position leaves the most chords that the player knows.
+import ./chord { Chord }
+import ./note { Pitch, moved_by }
+
+// Fret 0 is no capo. The twelfth fret would give the same chords as that.
+pub type Fret = Int where 0 <= it < 12
+
+// A chord as the hand knows it: A#m and Bbmin are one shape. The bass note is left out, since a
+// player who knows D can play it for D/F#.
+pub data Shape { root: Pitch, quality: Text }
+
+table usual_quality(quality: Str) -> Str {
+  "maj" or "Maj" or "M"         => ""
+  "min" or "-"                  => "m"
+  "min7" or "-7"                => "m7"
+  "M7" or "Maj7" or "Δ" or "Δ7" => "maj7"
+  "°"                           => "dim"
+  "°7"                          => "dim7"
+  "ø" or "ø7" or "min7b5"       => "m7b5"
+  "+"                           => "aug"
+  "sus"                         => "sus4"
+  "7sus"                        => "7sus4"
+  else                          => quality
+}
+
+pub fn Shape.of(chord: Chord) -> Shape {
+  Shape {
+    root: chord.root.pitch(),
+    quality: usual_quality(chord.quality.replace("(", "").replace(")", "")),
+  }
+}
+
+// The different shapes among these chords.
+pub fn shapes_of(chords: [Chord]) -> List<Shape> {
+  Set.of(chords.map(chord => Shape.of(chord))).keys()
+}
+
+// A capo raises the pitch, so the hand plays a lower shape to make the same sound.
+pub fn Shape.behind_capo(self, fret: Fret) -> Shape {
+  claim (result.root + fret) % 12 == @root and result.quality == @quality
+
+  Shape { root: moved_by(@root, -fret), quality: @quality }
+}
+
+// How many of the chords in `sounds` are played with a shape in `known`, behind a capo on `fret`.
+pub fn known_count(sounds: [Shape], known: [Shape], fret: Fret) -> Size {
+  sounds.count(sound => known.has(sound.behind_capo(fret)))
+}
+
+// Of frets that are equally good, the lowest is the easiest to play.
+pub fn best_fret(sounds: [Shape], known: [Shape]) -> Fret {
+  claim every fret in 0..12 {
+    known_count(sounds, known, fret) <= known_count(sounds, known, result)
+  }
+
+  claim every fret in 0..result {
+    known_count(sounds, known, fret) < known_count(sounds, known, result)
+  }
+
+  var best: Fret = 0
+  for fret in 1..12 {
+    if known_count(sounds, known, fret) > known_count(sounds, known, best) { best = fret }
+  }
+
+  best
+}
