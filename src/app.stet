@@ -1,7 +1,11 @@
 // The state of the interface. This module knows nothing about the screen or the keys.
+import ./capo { Fret }
 import ./chord { Chord }
 import ./editor { Editor }
 import ./song { Song }
+
+// The open chords that a guitarist learns first.
+const first_chords = "C D E G A Am Dm Em A7 D7 E7 G7"
 
 pub type Mode =
   | writing
@@ -9,9 +13,13 @@ pub type Mode =
   | naming_chord(Text)
   // The selected row of the list of keys.
   | choosing_key(Size)
+  // The fret that the user has moved to, or none while the selection follows the best one.
+  | choosing_capo(Fret?)
 
 pub data App {
   editor: Editor,
+  // The chords that the user knows, as she typed them.
+  known_chords: Text = first_chords,
   mode: Mode = :writing,
   // A message that stays until the next key.
   notice: Text = "",

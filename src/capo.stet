@@ -35,6 +35,25 @@ pub fn shapes_of(chords: [Chord]) -> List<Shape> {
   Set.of(chords.map(chord => Shape.of(chord))).keys()
 }
 
+// Reads a list of chord names, with spaces or commas between them. Returns their shapes, and the
+// words that aren't chords.
+pub fn read_known(list: Str) -> (List<Shape>, List<Text>) {
+  var shapes = List<Shape>(), mistakes = List<Text>()
+  for word in list.words() {
+    // A comma may also be part of a name, as in A7(#9,b13).
+    names = if word.contains("(") { [word.trim_suffix(",")].list() } else { word.split(',').list() }
+    for name in names.filter(each => not each.is_empty()) {
+      if Chord.parse(name) is some(chord) {
+        shapes.push(Shape.of(chord))
+      } else {
+        mistakes.push(name)
+      }
+    }
+  }
+
+  (shapes, mistakes)
+}
+
 // A capo raises the pitch, so the hand plays a lower shape to make the same sound.
 pub fn Shape.behind_capo(self, fret: Fret) -> Shape {
   claim (result.root + fret) % 12 == @root and result.quality == @quality

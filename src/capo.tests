@@ -46,3 +46,8 @@ test "no fret shows more known chords than the best" (
   expect counts.find(counts.max() else 0)
     == best_fret(song.sounds(), shapes_of(chords_from(learned)))
 }
+
+test "a list of known chords may have commas in it" {
+  (shapes, mistakes) = read_known(" G,C, A7(#9,b13), x ")
+  expect shapes == shapes_of(chords_named("G C A7#9,b13")) and mistakes == ["x"]
+}

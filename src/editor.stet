@@ -1,5 +1,6 @@
 // A song with a cursor in it, and what the user can do there. It knows nothing about keys.
 import unicode
+import ./capo { Fret }
 import ./chord { Chord }
 import ./layout
 import ./lyric { Cell }
@@ -89,3 +90,5 @@ pub fn Editor.unpin(edit self) {
 }
 
 pub fn Editor.transpose(edit self, semitones: Int) { @song = @song.transposed(semitones) }
+
+pub fn Editor.set_capo(edit self, fret: Fret) { @song = @song.with_capo(fret) }

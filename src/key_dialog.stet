@@ -32,7 +32,7 @@ pub fn show(edit app: App, selected: Size) {
       (row, column) => {
         shifted = summary.transposed(shifts[row])
         ui.label(match column {
-          0 => (shifted.key() else panic("it has chords")).name()
+          0 => (shifted.sounding_key() else panic("it has chords")).name()
           1 => shift_label(shifts[row])
           else => shifted.chords().map(chord => chord.name()).join(" ")
         })

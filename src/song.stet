@@ -16,6 +16,16 @@ pub fn Song.sounding_key(self) -> Key? {
   if @capo == 0 { @key() } else { (try @key()).moved(@capo) }
 }
 
+// Such as "Key of Bb, capo 3 (play in G)". It's empty if there's no key and no capo.
+pub fn Song.key_line(self) -> Text {
+  (some(heard), some(played)) = (@sounding_key(), @key()) else {
+    return if @capo == 0 { "" } else { "Capo {@capo}" }
+  }
+
+  if @capo == 0 { return "Key of {heard.name()}" }
+  "Key of {heard.name()}, capo {@capo} (play in {played.name()})"
+}
+
 // The different chords that the singers hear.
 pub fn Song.sounds(self) -> List<Shape> { capo.shapes_of(@with_capo(0).chords()) }
 
