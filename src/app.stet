@@ -15,6 +15,7 @@ pub type Mode =
   | choosing_key(Size)
   // The fret that the user has moved to, or none while the selection follows the best one.
   | choosing_capo(Fret?)
+  | editing_details(title: Text, key_name: Text)
 
 pub data App {
   editor: Editor,

@@ -14,7 +14,7 @@ const columns = [
 ]
 
 pub fn open(edit app: App) {
-  if app.editor.song.key() is none {
+  if app.editor.song.chords().is_empty() {
     app.notice = "There are no chords to fit a capo to yet. Ctrl-K adds one."
   } else {
     app.mode = :choosing_capo(none)

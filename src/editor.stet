@@ -2,6 +2,7 @@
 import unicode
 import ./capo { Fret }
 import ./chord { Chord }
+import ./key { Key }
 import ./layout
 import ./lyric { Cell }
 import ./motion { Motion }
@@ -92,3 +93,8 @@ pub fn Editor.unpin(edit self) {
 pub fn Editor.transpose(edit self, semitones: Int) { @song = @song.transposed(semitones) }
 
 pub fn Editor.set_capo(edit self, fret: Fret) { @song = @song.with_capo(fret) }
+
+pub fn Editor.set_details(edit self, title: Str, stated_key: Key?) {
+  @song.title = title
+  @song.stated_key = stated_key
+}

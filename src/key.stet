@@ -16,6 +16,11 @@ pub fn Key.name(self) -> Text {
   if @is_minor { "{@tonic.name()}m" } else { @tonic.name() }
 }
 
+pub fn Key.parse(name: Str) -> Key? {
+  (tonic, rest) = try note.read_note(name)
+  if rest is "" | "m" { Key { tonic, is_minor: rest == "m" } } else { none }
+}
+
 pub fn Key.moved(self, semitones: Int) -> Key {
   Key.on(moved_by(@tonic.pitch(), semitones), @is_minor)
 }

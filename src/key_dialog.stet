@@ -13,7 +13,7 @@ const columns = [
 ]
 
 pub fn open(edit app: App) {
-  if app.editor.song.key() is none {
+  if app.editor.song.chords().is_empty() {
     app.notice = "There are no chords to shift yet. Ctrl-K adds one."
   } else {
     app.mode = :choosing_key(shifts.find(0) else panic("0 is in the list"))

@@ -6,10 +6,26 @@ import ./lyric { Cell, chords_in }
 
 // The chords are the ones that the hand plays, so with a capo the song sounds higher than they
 // read.
-pub data Song { cells: List<Cell> = [], capo: Fret = 0 }
+pub data Song {
+  title: Text = "",
+  // The key that the chords are written in, if the user has said.
+  stated_key: Key? = none,
+  capo: Fret = 0,
+  cells: List<Cell> = [],
+}
 
-// The key that the chords are written in. A song with no chords has none.
-pub fn Song.key(self) -> Key? { key.guess(chords_in(@cells)) }
+// Makes `text` fit to be a title, which is one line with no spaces around it.
+pub fn tidy_title(text: Str) -> Text {
+  var title = ""
+  for char in text.chars {
+    title.push_char(if char.is_unsafe_to_print() { ' ' } else { char })
+  }
+
+  title.trim()
+}
+
+// The key that the chords are written in. It's none if there's nothing to go by.
+pub fn Song.key(self) -> Key? { @stated_key else key.guess(chords_in(@cells)) }
 
 // The key that the singers hear.
 pub fn Song.sounding_key(self) -> Key? {
@@ -61,7 +77,11 @@ pub fn Song.transposed(self, semitones: Int) -> Song {
 
   if semitones % 12 == 0 { return self }
   target = (@key() else return self).moved(semitones)
-  Song { ..self, cells: @cells.map(cell => transpose_cell(cell, semitones, target)) }
+  Song {
+    ..self,
+    stated_key: if @stated_key is none { none } else { target },
+    cells: @cells.map(cell => transpose_cell(cell, semitones, target)),
+  }
 }
 
 // Moves the capo, and rewrites the chords so that the song sounds the same.

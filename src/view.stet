@@ -3,6 +3,7 @@ import extra/term_ui as ui
 import extra/tui { Style }
 import ./app { App }
 import ./capo_dialog
+import ./details_dialog
 import ./hints
 import ./key_dialog
 import ./page
@@ -25,6 +26,7 @@ pub fn show(edit app: App) {
     :naming_chord(_) => chord_prompt(edit app)
     :choosing_key(selected) => key_dialog.show(edit app, selected)
     :choosing_capo(picked) => capo_dialog.show(edit app, picked)
+    :editing_details(_, _) => details_dialog.show(edit app)
   })
 
   if is_ctrl('q') { ui.quit() }
@@ -34,17 +36,19 @@ fn is_ctrl(letter: Char) -> Bool { ui.is_pressed(:char(letter), mods: :ctrl) }
 
 fn title_bar(song: Song) {
   ui.row(padding: (1, 0), style: bar_style, () => {
-    ui.label("Chords Above the Words", style: Style { ..bar_style, bold: true }, width: :fill)
+    title = if song.title.is_empty() { "Untitled" } else { song.title }
+    ui.label(title, style: Style { ..bar_style, bold: true }, width: :fill)
     ui.label(song.key_line(), style: bar_style)
   })
 }
 
 fn commands(edit app: App) {
   ui.label(if app.notice.is_empty() { cursor_hint(app) } else { app.notice }, style: notice_style)
-  hints.show([("^K", "chord"), ("^T", "key"), ("^O", "capo"), ("^Q", "quit")])
+  hints.show([("^K", "chord"), ("^T", "key"), ("^O", "capo"), ("^E", "title"), ("^Q", "quit")])
   if is_ctrl('k') { app.mode = :naming_chord("") }
   if is_ctrl('t') { key_dialog.open(edit app) }
   if is_ctrl('o') { capo_dialog.open(edit app) }
+  if is_ctrl('e') { details_dialog.open(edit app) }
 }
 
 fn cursor_hint(app: App) -> Text {
