@@ -6,6 +6,7 @@ import ./editor { Editor }
 import ./layout { Row }
 import ./lyric { Cell }
 import ./motion { Motion }
+import ./song_file
 
 pub const chord_style = Style { color: :cyan, bold: true }
 const waiting_style = Style { color: :yellow, bold: true }
@@ -52,7 +53,7 @@ fn handle(edit editor: Editor, event: Event, width: Size, height: Size) -> Bool 
     :key(:page_up, _) => editor.move_by_rows(-rows_per_page, width)
     :key(:page_down, _) => editor.move_by_rows(rows_per_page, width)
     :key(key, mods) => editor.move(motion_for(key, mods.has_ctrl) else return false)
-    :paste(text) => editor.insert(lyric.cells_of(text))
+    :paste(text) => editor.insert(song_file.read_cells(text))
     else => return false
   }
 

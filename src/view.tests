@@ -50,8 +50,8 @@ test "scrolling never shows chords without their words, or words without their c
   }
 }
 
-test "pasted lines are added as words" {
+test "pasted lines are added as words, with any chords that they have in brackets" {
   var user = Typist("[G]la")
-  user.press("\x1b[200~one\r\ttwo\x1b[201~")
-  expect user.lyric() == "one\n two[G]la"
+  user.press("\x1b[200~one\r\t[C]two\x1b[201~")
+  expect user.lyric() == "one\n [C]two[G]la"
 }

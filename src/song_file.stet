@@ -1,0 +1,138 @@
+// A song as text, in the style of ChordPro, which other programs and people can read too:
+//
+//     {title: Amazing Grace}
+//     {capo: 3}
+//
+//     A[G]mazing grace, how [C]sweet the [G]sound
+//
+// A chord comes just before its letter. If it's waiting for one, [] keeps it off the next letter.
+// A backslash comes before any [, { or \ of the lyric that would be misread. Whatever isn't
+// understood is kept as words, so no text is refused.
+import ./capo { Fret }
+import ./chord { Chord }
+import ./key { Key }
+import ./lyric { Cell }
+import ./song { Song }
+
+type Directive = title(Text) | key(Key) | capo(Fret)
+
+// What square brackets can hold.
+type Mark = chord(Chord) | no_letter
+
+const brackets = ascii_set("[]")
+const special = ascii_set(`[\`)
+
+pub fn read(text: Str) -> Song {
+  var found = Song {}, lines = List<Str>(), has_heading = false
+  for line in text.trim_prefix("\u{feff}").lines() {
+    if directive_in(line) is some(directive) and accept(edit found, directive) {
+      has_heading = has_heading or lines.is_empty()
+    } else {
+      lines.push(line)
+    }
+  }
+
+  has_gap = has_heading and lines.first() == ""
+  found.cells = read_cells(lines[if has_gap { 1 } else { 0 }..].join("\n"))
+  found
+}
+
+fn directive_in(line: Str) -> Directive? {
+  (name, rest) = (try (try line.trim_end().strip_prefix("\{")).strip_suffix("}")).cut(':')
+  value = (try rest).trim()
+  match name {
+    "title" => :title(song.tidy_title(value))
+    "key" => :key(try Key.parse(value))
+    "capo" => :capo(try Fret.of(try value.to_int()))
+    else => none
+  }
+}
+
+// Returns false if the song already has that detail, as in a file that holds several songs.
+fn accept(edit target: Song, directive: Directive) -> Bool {
+  match directive {
+    :title(title) if target.title.is_empty() => target.title = title
+    :key(key) if target.stated_key is none => target.stated_key = key
+    :capo(fret) if target.capo == 0 => target.capo = fret
+    else => return false
+  }
+
+  true
+}
+
+// The mark that `text` starts with, and the text after it.
+fn mark_in(text: Str) -> (Mark, Str)? {
+  inside = try text.strip_prefix("[")
+  end = try inside.find_in(brackets)
+  (name, rest) = (inside[..end], try inside[end..].strip_prefix("]"))
+  if name.is_empty() { return (:no_letter, rest) }
+  if name[0] is 'A'..='G' { (:chord(try Chord.parse(name)), rest) } else { none }
+}
+
+// Reads words that have chords among them.
+pub fn read_cells(text: Str) -> List<Cell> {
+  var cells = List<Cell>(), rest = text
+  var chord: Chord? = none, words = ""  // The last chord, and the words since.
+  while rest.find_in(special) is some(at) {
+    words.add(rest[..at])
+    rest = rest[at..]
+    if mark_in(rest) is some((mark, after)) {
+      add_run(edit cells, chord, replace(edit words, ""))
+      chord = if mark is :chord(next) { next } else { none }
+      rest = after
+    } else {
+      start = if rest[0] == '\\' and rest.get(1) is some('[' | '{' | '\\') { 1 } else { 0 }
+      words.add(rest[start..start + 1])
+      rest = rest[start + 1..]
+    }
+  }
+
+  add_run(edit cells, chord, words + rest)
+  cells
+}
+
+fn add_run(edit cells: List<Cell>, chord: Chord?, words: Str) {
+  start = cells.size
+  cells.append(lyric.cells_of(words))
+  if chord is some(first) { lyric.pin(edit cells, start, first) }
+}
+
+pub fn write(source: Song) -> Text {
+  var text = ""
+  if not source.title.is_empty() { text.add("\{title: {source.title}}\n") }
+  if source.stated_key is some(key) { text.add("\{key: {key.name()}}\n") }
+  if source.capo > 0 { text.add("\{capo: {source.capo}}\n") }
+  if not text.is_empty() { text.add("\n") }
+  for cells in source.cells.split_where(cell => cell is :line_end) {
+    line = write_line(cells)
+    text.add(if directive_in(line) is none { "{line}\n" } else { "\\{line}\n" })
+  }
+
+  text
+}
+
+fn write_line(cells: [Cell]) -> Text {
+  var line = "", words = ""
+  for at, cell in cells {
+    if cell.chord() is some(chord) {
+      line.add("{escaped(replace(edit words, ""))}[{chord.name()}]")
+    }
+
+    if cell is :letter(text, _) { words.add(text) }
+    if cell is :waiting(_) and cells.get(at + 1) is some(:letter(_, none)) { line.add("[]") }
+  }
+
+  line + escaped(words)
+}
+
+fn escaped(words: Str) -> Text {
+  var text = "", rest = words
+  while rest.find_in(special) is some(at) {
+    text.add(rest[..at])
+    if rest[at] == '\\' or mark_in(rest[at..]) is not none { text.add("\\") }
+    text.add(rest[at..at + 1])
+    rest = rest[at + 1..]
+  }
+
+  text + rest
+}

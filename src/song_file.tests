@@ -1,0 +1,69 @@
+import ./notation { Piece, cells_from, chord_named, notation_of }
+
+test "a song is written in the style of ChordPro" {
+  grace = Song {
+    title: "Amazing Grace",
+    stated_key: Key.parse("G"),
+    capo: 3,
+    cells: cells_from("A[G]mazing [C]_ grace[D]_[G]_\n\nhow"),
+  }
+
+  text = "\{title: Amazing Grace}\n\{key: G}\n\{capo: 3}\n\nA[G]mazing [C][] grace[D][G]\n\nhow\n"
+  expect write(grace) == text and read(text) == grace
+}
+
+test "a file from another program is read, with its byte-order mark and CR LF" {
+  found = read("\u{feff}\{title:Hey}\r\n\{artist: Anon}\r\n\{capo: 2} \r\n[G][C]la\tla")
+  expect found.title == "Hey" and found.capo == 2
+  expect notation_of(found.cells) == "\{artist: Anon}\n[G]_[C]la la"
+}
+
+test "what isn't understood is kept as words, and written back as it was" {
+  text =
+    each("[Chorus] [a] [N.C.] [G\n", "\{capo: 12}\n\{key: H}\n\{start_of_chorus}\n", "\n\nla\n")
+  expect read(text).chords().is_empty() and write(read(text)) == text
+}
+
+test "a second title isn't lost" {
+  found = read("\{title: One}\nla\n\{title: Two}\n")
+  expect found.title == "One" and notation_of(found.cells) == "la\n\{title: Two}"
+}
+
+test "words that look like chords or directives come back as words" {
+  typed = Song { cells: lyric.cells_of(each("[G]la", "[]", "\{capo: 1}", `\[G]`, `a\`)) }
+  expect read(write(typed)) == typed
+}
+
+table Trap   | text: Str {
+  open       | "["
+  close      | "]"
+  chord_name | "G"
+  backslash  | `\`
+  brace      | "\{"
+  directive  | "\{title: x}"
+}
+
+type Part = piece(Piece) | trap(Trap) | trap_with_chord(Trap)
+
+fn Part.cells(self) -> List<Cell> {
+  match self {
+    :piece(piece) => cells_from(piece.notation)
+    :trap(trap) => lyric.cells_of(trap.text)
+    :trap_with_chord(trap) => {
+      var cells = lyric.cells_of(trap.text)
+      lyric.pin(edit cells, 0, chord_named("A"))
+      cells
+    }
+  }
+}
+
+test "any song reads back as it was" (parts: List<Part>, title: Text, key: Key?, capo: Fret) {
+  cells = parts.flat_map(part => part.cells())
+  original = Song { title: song.tidy_title(title), stated_key: key, capo, cells }
+  expect read(write(original)) == original
+}
+
+test "any text can be read, and saving it again changes it no further" (text: Text) {
+  saved = write(read(text))
+  expect write(read(saved)) == saved
+}
