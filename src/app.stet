@@ -17,11 +17,27 @@ pub type Mode =
   | choosing_capo(Fret?)
   | editing_details(title: Text, key_name: Text)
 
+// How the last attempt to save the song went.
+pub type Saving = saved | changed_elsewhere | failed(Text)
+
+pub fn Saving.problem(self) -> Text? {
+  match self {
+    :saved => none
+    :changed_elsewhere => "another program changed the file"
+    :failed(reason) => reason
+  }
+}
+
+// Something that the user has asked for, which needs a file.
+pub type Request = | save
+
 pub data App {
   editor: Editor,
   // The chords that the user knows, as she typed them.
   known_chords: Text = first_chords,
   mode: Mode = :writing,
+  request: Request? = none,
+  saving: Saving = :saved,
   // A message that stays until the next key.
   notice: Text = "",
   // The first row of the lyric that's on the screen.

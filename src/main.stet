@@ -1,42 +1,87 @@
-// chords
+// chords SONG
 //
-// Edits a song sheet on the terminal.
+// Edits a song sheet on the terminal. This module does what needs files, on the view's behalf.
 import cli
 import io
 import screen_io { ScreenIo }
 import terminal
 import extra/term_ui as ui
 import ./app { App }
-import ./song { Song }
+import ./song_file
+import ./storage { Stored }
 import ./view
 
-// Edits a song sheet.
-data Options is cli.Cli {}
+// Edits the song in the file SONG, which is saved as you go. It needn't exist yet.
+data Options { song: cli.File }
+
+Options is cli.Cli { song as "SONG" }
+
+const save_interval = 1s
 
 // How long the program has to finish after a signal such as SIGTERM.
 const time_to_stop = 5s
 
-// Takes over the terminal, runs the view until it ends, and then puts the terminal back.
-fn run_on_screen(edit app: App) -> ui.Ending {
+type Failure { message: LogLine }
+
+type State { app: App, stored: Stored }
+
+fn save_song(path: Path, edit state: State, may_overwrite: Bool) {
+  state.stored.save(path, state.app.editor.song, may_overwrite) catch e {
+    state.app.saving = match e {
+      storage.ChangedElsewhere(_) => :changed_elsewhere
+      io.Error(problem) => :failed(problem.unquoted())
+    }
+
+    return
+  }
+
+  state.app.saving = :saved
+}
+
+// A save that fails is tried again, and the user can go on writing in the meantime.
+fn keep_saved(path: Path, edit state: State) {
+  if state.app.request is some(:save) {
+    state.app.request = none
+    save_song(path, edit state, may_overwrite: state.app.saving is :changed_elsewhere)
+    if state.app.saving is :saved { state.app.notice = "Saved in {path.display()}." }
+  }
+
+  if not state.stored.holds(state.app.editor.song) and ui.every("save", save_interval) {
+    save_song(path, edit state, may_overwrite: false)
+  }
+}
+
+// Saves the song, or else prints it, so that it isn't lost.
+fn save_at_end(path: Path, edit state: State) {
+  if state.stored.holds(state.app.editor.song) { return }
+  as_cleanup(() => save_song(path, edit state, may_overwrite: false))
+  reason = state.app.saving.problem() else return
+  Console.print(song_file.write(state.app.editor.song).trim_suffix("\n"))
+  fail Failure { message: "the song isn't saved, so it's printed above: {reason}" }
+}
+
+fn edit_song(path: Path) -> ui.Ending {
+  (song, stored) = storage.load(path) catch e { fail Failure { message: "{e}" } }
+  var state = State { app: App.new(song), stored }
   (ending, received) = terminal.full_screen(time_to_stop, screen => with ScreenIo = screen.io() {
-    ui.run(edit app, (edit draft, edit provider) => with ui.View = edit provider {
-      view.show(edit draft)
+    ui.run(edit state, (edit draft, edit provider) => with ui.View = edit provider {
+      view.show(edit draft.app)
+      keep_saved(path, edit draft)
     })
-  })
+  }) catch e {
+    save_at_end(path, edit state)
+    fail Failure { message: "can't use the terminal: {e}" }
+  }
 
   // If a signal stopped the program, it exits by that signal once main has returned.
   if received is some(signal) { Signals.exit_with_signal(signal) }
+  save_at_end(path, edit state)
   ending
 }
 
 fn main() -> u8 {
-  _ = cli.read<Options>("chords") catch e { return cli.report(e) }
-  var app = App.new(Song {})
-  ending = run_on_screen(edit app) catch e {
-    return io.report(1, "chords: can't use the terminal: {e}")
-  }
-
-  // Save the user's work however it ended, but act on what they chose only after a quit.
+  options = cli.read<Options>("chords") catch e { return cli.report(e) }
+  ending = edit_song(options.song.path()) catch e { return io.report(1, "chords: {e.message}") }
   match ending {
     :quit => 0
     :interrupted => 130  // as a shell reports Ctrl-C

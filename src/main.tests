@@ -1,38 +1,144 @@
-// These tests run the real main on a fake terminal. Time is simulated, so waiting takes no time.
-import sockets { FakeSignals }
-import system { FakeEnv, FakeLog, FakeStdin, FakeStdout }
-import unix { FakeTerminal }
+// These tests run the real main on a simulated machine, so waiting takes no time.
+import tasks
+import extra/tui
+import server/scenarios {
+  HostProcess, becomes_true, read_file, run_command, start_command, write_file,
+}
+import ./typist { ctrl }
 
-with Env = FakeEnv.new(),
-  Log = FakeLog.new(),
-  Signals = FakeSignals.new(),
-  Stdin = FakeStdin { input: [], stays_open: true },
-  Stdout, Console = FakeStdout.new(),
-  Terminal = FakeTerminal.new()
+const leave_full_screen = "\x1b[?1049l"
 
-test "Ctrl-Q quits, and the terminal is put back" {
-  // If the key were lost, the program would rightly keep running.
-  run_as_written()
-  Stdin.after(1s, "la")
-  Stdin.after(2s, "\x11")
-  expect main() == 0 and Terminal.mode is :normal
-  expect Stdout.out.contains("la")
+fn on_machine(scene: fn()) {
+  scenarios.run(main, autostart: false, files: [("song.cho", "[G]la\n")], scene)
 }
 
-test "Ctrl-C isn't a success" {
-  run_as_written()
-  Stdin.after(1s, "\x03")
-  expect main() == 130
+fn screen(process: HostProcess) -> Text {
+  var pane = tui.Pane.new(80, 24, 0)
+  _ = pane.push(process.terminal_output().bytes)
+  pane.frame(0).text()
 }
 
-test "the terminal is put back after SIGTERM" {
-  run_as_written()  // If the signal were lost, the program would rightly keep running.
-  Signals.after(1s, :term)
-  _ = main()
-  expect Terminal.mode is :normal and Signals.exit_signal == :term
+// Types the keys, and waits for the screen to show the text.
+fn press(process: HostProcess, keys: Str, expected: Str) {
+  process.type_text(keys)
+  expect becomes_true(3s, () => screen(process).contains(expected))
 }
 
-test "it says so if there's no terminal" {
-  Terminal.attached = false
-  expect main() == 1 and Log.lines.any(line => line.contains("can't use the terminal"))
+fn open(arguments: Str = "song.cho") -> HostProcess {
+  process = start_command(arguments, has_terminal: true)
+  press(process, "", "^Q")
+  process
+}
+
+fn quit(process: HostProcess) -> Int? {
+  process.type_text(ctrl('q'))
+  process.wait_for_exit(5s)
+}
+
+test "a new song is saved on the way out, and is there the next time" with scenarios {
+  on_machine(() => {
+    process = open("new.cho")
+    process.type_text("oh {ctrl('k')}Am\rsay")
+    expect quit(process) == 0 and read_file("new.cho") == "oh [Am]say\n"
+    expect process.terminal_output().contains(leave_full_screen)
+    press(open("new.cho"), "", "oh say")
+  })
+}
+
+test "looking at a song changes no file" with scenarios {
+  on_machine(() => {
+    write_file("song.cho", "\{title:Hey}\r\nla")
+    expect quit(open()) == 0 and read_file("song.cho") == "\{title:Hey}\r\nla"
+    expect quit(open("new.cho")) == 0 and read_file("new.cho") is none
+  })
+}
+
+test "the song is saved as it's typed, so a kill loses at most a moment" with scenarios {
+  on_machine(() => {
+    process = open()
+    press(process, "oh ", "oh la")
+    _ = tasks.sleep(2s)
+    process.signal(:kill)
+    expect read_file("song.cho") == "oh [G]la\n"
+  })
+}
+
+test "at a signal, the last keys are saved and the terminal is put back" with scenarios {
+  on_machine(() => {
+    process = open()
+    press(process, "oh ", "oh la")
+    process.signal(each(:term, :hup))
+    expect process.wait_for_exit(5s) is not none and read_file("song.cho") == "oh [G]la\n"
+    expect process.terminal_output().contains(leave_full_screen)
+  })
+}
+
+test "of two editors on one song, the later one overwrites only when it's told to" with scenarios {
+  on_machine(() => {
+    (first, second) = (open(), open())
+    first.type_text("one ")
+    _ = tasks.sleep(300ms)
+    press(second, "two ", "another program changed")
+    expect quit(first) == 0 and read_file("song.cho") == "one [G]la\n"
+    press(second, ctrl('s'), "Saved in song.cho")
+    expect quit(second) == 0 and read_file("song.cho") == "two [G]la\n"
+  })
+}
+
+test "if two editors quit at once, one song is saved and the other is printed" with scenarios {
+  on_machine(() => {
+    (first, second) = (open(), open())
+    first.type_text("one {ctrl('q')}")
+    second.type_text("two {ctrl('q')}")
+    codes = (first.wait_for_exit(5s), second.wait_for_exit(5s))
+    expect codes is (some(0), some(1)) | (some(1), some(0))
+    (saved, printed, loser) = if codes.0 == 0 {
+      ("one", "two", second)
+    } else {
+      ("two", "one", first)
+    }
+
+    expect read_file("song.cho") == "{saved} [G]la\n"
+    expect loser.terminal_output().contains("{printed} [G]la")
+  })
+}
+
+fn set_free_bytes(count: Int) {
+  scenarios.main_host().edit_disk(disk => { disk.free_bytes = count })
+}
+
+test "a full disk is reported, and the song is saved once there's room" with scenarios {
+  on_machine(() => {
+    process = open()
+    set_free_bytes(0)
+    press(process, "oh ", "Not saved")
+    expect read_file("song.cho") == "[G]la\n"
+    set_free_bytes(1_000_000)
+    expect becomes_true(3s, () => not screen(process).contains("Not saved"))
+    expect read_file("song.cho") == "oh [G]la\n"
+  })
+}
+
+test "a file that isn't text is refused" with scenarios {
+  on_machine(() => {
+    write_file("song.cho", [0xff, 0xfe])
+    process = start_command("song.cho", has_terminal: true)
+    expect process.wait_for_exit(5s) == 1
+    expect "{process.stderr()}{process.terminal_output()}".contains("UTF-8")
+  })
+}
+
+test "Ctrl-C isn't a success" with scenarios {
+  on_machine(() => {
+    process = open()
+    process.type_text(ctrl('c'))
+    expect process.wait_for_exit(5s) == 130
+  })
+}
+
+test "it says so if there's no terminal" with scenarios {
+  on_machine(() => {
+    outcome = run_command("song.cho")
+    expect outcome.exit_code == 1 and outcome.stderr.contains("can't use the terminal")
+  })
 }

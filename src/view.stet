@@ -1,7 +1,7 @@
 // What the screen shows around the song, and the keys that aren't for typing it.
 import extra/term_ui as ui
 import extra/tui { Style }
-import ./app { App }
+import ./app { App, Saving }
 import ./capo_dialog
 import ./details_dialog
 import ./hints
@@ -14,12 +14,20 @@ const notice_style = Style { color: :yellow }
 
 // This runs again after every key or timer, so change the state only inside a handler.
 pub fn show(edit app: App) {
-  ui.intercept_keys(_ => {
+  // These keys work in dialogs too.
+  ui.intercept_keys(event => {
     app.notice.clear()
-    false
+    match event {
+      :key(:char('q'), :ctrl) => ui.quit()
+      :key(:char('s'), :ctrl) => app.request = :save
+      else => return false
+    }
+
+    true
   })
 
   title_bar(app.editor.song)
+  save_warning(app.saving)
   page.show(edit app)
   ui.column(padding: (1, 0), () => match app.mode {
     :writing => commands(edit app)
@@ -28,8 +36,6 @@ pub fn show(edit app: App) {
     :choosing_capo(picked) => capo_dialog.show(edit app, picked)
     :editing_details(_, _) => details_dialog.show(edit app)
   })
-
-  if is_ctrl('q') { ui.quit() }
 }
 
 fn is_ctrl(letter: Char) -> Bool { ui.is_pressed(:char(letter), mods: :ctrl) }
@@ -40,6 +46,12 @@ fn title_bar(song: Song) {
     ui.label(title, style: Style { ..bar_style, bold: true }, width: :fill)
     ui.label(song.key_line(), style: bar_style)
   })
+}
+
+fn save_warning(saving: Saving) {
+  problem = saving.problem() else return
+  advice = if saving is :changed_elsewhere { "Ctrl-S overwrites it." } else { "Trying again." }
+  ui.text(" Not saved: {problem}. {advice}", style: Style { color: :red, bold: true })
 }
 
 fn commands(edit app: App) {

@@ -1,0 +1,40 @@
+// Keeps a song's file up to date.
+import io
+import ./song { Song }
+import ./song_file
+
+pub type ChangedElsewhere {}
+
+// What this run knows about the file.
+pub type Stored {
+  // The song that the file holds. It's none after a save has failed, since that may have gone
+  // through all the same.
+  song: Frozen<Song>?,
+  // The texts that the file may hold, unless someone else has changed it.
+  texts: Frozen<List<Text>>,
+}
+
+// A file that doesn't exist holds an empty song, and isn't made until there's something to save.
+pub fn load(path: Path) -> (Song, Stored) {
+  text = io.read_text(path) catch io.Error { reason: :missing, .. } { "" }
+  found = song_file.read(text)
+  (found, Stored { song: Frozen.of(found), texts: Frozen.of([text]) })
+}
+
+pub fn Stored.holds(self, current: Song) -> Bool { @song is some(saved) and saved.value == current }
+
+// Saves the song, unless the file has been changed by someone else and `may_overwrite` is false.
+pub fn Stored.save(edit self, path: Path, current: Song, may_overwrite: Bool) {
+  text = song_file.write(current)
+  @song = none
+  io.update(path, had => {
+    is_ours = if had is some(bytes) { @texts.any(each => each.bytes == bytes) } else { true }
+    if not is_ours and not may_overwrite { fail ChangedElsewhere {} }
+    copy text.bytes
+  }) catch io.Error(e) {
+    @texts.edit_value(texts => texts.push_unique(text))
+    fail e
+  }
+
+  self = Stored { song: Frozen.of(current), texts: Frozen.of([text]) }
+}
