@@ -23,7 +23,8 @@ const time_to_stop = 5s
 
 type Failure { message: LogLine }
 
-type State { app: App, stored: Stored }
+// `known_chords` is the list as it was when it was last loaded or saved.
+type State { app: App, stored: Stored, known_chords: Text }
 
 fn save_song(path: Path, edit state: State, may_overwrite: Bool) {
   state.stored.save(path, state.app.editor.song, may_overwrite) catch e {
@@ -51,6 +52,22 @@ fn keep_saved(path: Path, edit state: State) {
   }
 }
 
+// A failure only costs retyping the list, so it's reported once and isn't tried again.
+fn remember_known_chords(edit state: State) {
+  if state.app.known_chords == state.known_chords { return }
+  state.known_chords = state.app.known_chords
+  storage.save_known_chords(state.known_chords) catch e {
+    state.app.notice = "Your chords won't be remembered: {e}"
+  }
+}
+
+fn load_state(path: Path) -> State {
+  (song, stored) = storage.load(path)
+  var app = App.new(song)
+  if storage.load_known_chords() is some(list) { app.known_chords = list }
+  State { app, stored, known_chords: app.known_chords }
+}
+
 // Saves the song, or else prints it, so that it isn't lost.
 fn save_at_end(path: Path, edit state: State) {
   if state.stored.holds(state.app.editor.song) { return }
@@ -61,12 +78,12 @@ fn save_at_end(path: Path, edit state: State) {
 }
 
 fn edit_song(path: Path) -> ui.Ending {
-  (song, stored) = storage.load(path) catch e { fail Failure { message: "{e}" } }
-  var state = State { app: App.new(song), stored }
+  var state = load_state(path) catch e { fail Failure { message: "{e}" } }
   (ending, received) = terminal.full_screen(time_to_stop, screen => with ScreenIo = screen.io() {
     ui.run(edit state, (edit draft, edit provider) => with ui.View = edit provider {
       view.show(edit draft.app)
       keep_saved(path, edit draft)
+      if draft.app.mode is not :choosing_capo(_) { remember_known_chords(edit draft) }
     })
   }) catch e {
     save_at_end(path, edit state)
@@ -75,6 +92,7 @@ fn edit_song(path: Path) -> ui.Ending {
 
   // If a signal stopped the program, it exits by that signal once main has returned.
   if received is some(signal) { Signals.exit_with_signal(signal) }
+  as_cleanup(() => remember_known_chords(edit state))
   save_at_end(path, edit state)
   ending
 }

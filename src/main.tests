@@ -9,7 +9,13 @@ import ./typist { ctrl }
 const leave_full_screen = "\x1b[?1049l"
 
 fn on_machine(scene: fn()) {
-  scenarios.run(main, autostart: false, files: [("song.cho", "[G]la\n")], scene)
+  scenarios.run(
+    main,
+    autostart: false,
+    settings: ["HOME=/home/ann"],
+    files: [("song.cho", "[G]la\n")],
+    scene,
+  )
 }
 
 fn screen(process: HostProcess) -> Text {
@@ -116,6 +122,24 @@ test "a full disk is reported, and the song is saved once there's room" with sce
     set_free_bytes(1_000_000)
     expect becomes_true(3s, () => not screen(process).contains("Not saved"))
     expect read_file("song.cho") == "oh [G]la\n"
+  })
+}
+
+test "the chords that she knows are remembered for other songs" with scenarios {
+  on_machine(() => {
+    process = open()
+    process.type_text("{ctrl('o')}{ctrl('u')}E A{each("\r", "")}")
+    expect quit(process) == 0 and read_file("/home/ann/.config/chords/known.txt") == "E A\n"
+    write_file("other.cho", "[F]one [Bb]two\n")
+    press(open("other.cho"), ctrl('o'), "1 2 of 2 best")
+  })
+}
+
+test "she's told if they can't be remembered" with scenarios {
+  on_machine(() => {
+    process = open()
+    set_free_bytes(0)
+    press(process, "{ctrl('o')} F\r", "Your chords won't be remembered")
   })
 }
 

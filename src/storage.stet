@@ -1,5 +1,6 @@
-// Keeps a song's file up to date.
+// The files that are kept up to date: the song, and the chords that the user knows.
 import io
+import settings
 import ./song { Song }
 import ./song_file
 
@@ -37,4 +38,22 @@ pub fn Stored.save(edit self, path: Path, current: Song, may_overwrite: Bool) {
   }
 
   self = Stored { song: Frozen.of(current), texts: Frozen.of([text]) }
+}
+
+// The chords that she knows are the same for every song, so they're kept with her settings.
+fn settings_folder() -> Path? {
+  settings.path("XDG_CONFIG_HOME/chords") else settings.path("HOME/.config/chords")
+}
+
+// Returns none if she has never changed the list.
+pub fn load_known_chords() -> Text? {
+  folder = try settings_folder()
+  text = io.read_text("{folder}/known.txt") catch io.Error { reason: :missing, .. } { return none }
+  text.words().list().join(" ")
+}
+
+pub fn save_known_chords(list: Str) {
+  folder = settings_folder() else fail settings.invalid("HOME", "it isn't set")
+  io.make_folders(folder)
+  io.save("{folder}/known.txt", "{list}\n")
 }
