@@ -1,4 +1,4 @@
-// chords SONG
+// chords SONG [--print] [--width N]
 //
 // Edits a song sheet on the terminal. This module does what needs files, on the view's behalf.
 import cli
@@ -7,12 +7,17 @@ import screen_io { ScreenIo }
 import terminal
 import extra/term_ui as ui
 import ./app { App }
+import ./sheet
 import ./song_file
 import ./storage { Stored }
 import ./view
 
 // Edits the song in the file SONG, which is saved as you go. It needn't exist yet.
-data Options { song: cli.File }
+data Options {
+  song: cli.File,
+  print: Bool,                             // print the sheet on standard output, and don't edit
+  width: sheet.Width = sheet.usual_width,  // wrap the sheet at N columns
+}
 
 Options is cli.Cli { song as "SONG" }
 
@@ -97,8 +102,17 @@ fn edit_song(path: Path) -> ui.Ending {
   ending
 }
 
+fn print_sheet(path: Path, width: sheet.Width) {
+  io.write_stdout(sheet.text(song_file.read(io.read_text(path)), width))
+}
+
 fn main() -> u8 {
   options = cli.read<Options>("chords") catch e { return cli.report(e) }
+  if options.print {
+    print_sheet(options.song.path(), options.width) catch e { return io.report(1, "chords: {e}") }
+    return 0
+  }
+
   ending = edit_song(options.song.path()) catch e { return io.report(1, "chords: {e.message}") }
   match ending {
     :quit => 0

@@ -143,6 +143,17 @@ test "she's told if they can't be remembered" with scenarios {
   })
 }
 
+test "--print writes the sheet, and needs no terminal" with scenarios {
+  on_machine(() => {
+    write_file("song.cho", "[G]one two [C]three [G]four\n")
+    outcome = run_command("song.cho --print --width 12")
+    expect outcome.exit_code == 0
+    expect outcome.stdout == "Key of G\n\nG\none two\n  C     G\n  three four\n"
+    expect run_command("missing.cho --print").exit_code == 1
+    expect run_command("song.cho --print --width 0").exit_code == 2
+  })
+}
+
 test "a file that isn't text is refused" with scenarios {
   on_machine(() => {
     write_file("song.cho", [0xff, 0xfe])
