@@ -2,6 +2,7 @@
 import ./capo { Fret }
 import ./chord { Chord }
 import ./editor { Editor }
+import ./sheet
 import ./song { Song }
 
 // The open chords that a guitarist learns first.
@@ -16,6 +17,7 @@ pub type Mode =
   // The fret that the user has moved to, or none while the selection follows the best one.
   | choosing_capo(Fret?)
   | editing_details(title: Text, key_name: Text)
+  | previewing_sheet
 
 // How the last attempt to save the song went.
 pub type Saving = saved | changed_elsewhere | failed(Text)
@@ -29,12 +31,13 @@ pub fn Saving.problem(self) -> Text? {
 }
 
 // Something that the user has asked for, which needs a file.
-pub type Request = | save
+pub type Request = save | write_sheet
 
 pub data App {
   editor: Editor,
   // The chords that the user knows, as she typed them.
   known_chords: Text = first_chords,
+  sheet_width: sheet.Width = sheet.usual_width,
   mode: Mode = :writing,
   request: Request? = none,
   saving: Saving = :saved,

@@ -44,14 +44,32 @@ fn save_song(path: Path, edit state: State, may_overwrite: Bool) {
   state.app.saving = :saved
 }
 
-// A save that fails is tried again, and the user can go on writing in the meantime.
-fn keep_saved(path: Path, edit state: State) {
-  if state.app.request is some(:save) {
-    state.app.request = none
-    save_song(path, edit state, may_overwrite: state.app.saving is :changed_elsewhere)
-    if state.app.saving is :saved { state.app.notice = "Saved in {path.display()}." }
+// The sheet of grace.cho is grace.sheet.txt, so it can't replace the song or a grace.txt of hers.
+fn write_sheet(song_path: Path, edit app: App) {
+  path_text = song_path.display()
+  file_name = path_text.cut_last('/').1 else path_text
+  stem = file_name.cut_last('.').0
+  io.save("./{stem}.sheet.txt", sheet.text(app.editor.song, app.sheet_width)) catch e {
+    app.notice = "The sheet wasn't written: {e.unquoted()}"
+    return
   }
 
+  app.notice = "Wrote {stem}.sheet.txt. Print it in a fixed-width font."
+}
+
+fn serve_request(path: Path, edit state: State) {
+  request = state.app.request.take() else return
+  match request {
+    :write_sheet => write_sheet(path, edit state.app)
+    :save => {
+      save_song(path, edit state, may_overwrite: state.app.saving is :changed_elsewhere)
+      if state.app.saving is :saved { state.app.notice = "Saved in {path.display()}." }
+    }
+  }
+}
+
+// A save that fails is tried again, and the user can go on writing in the meantime.
+fn keep_saved(path: Path, edit state: State) {
   if not state.stored.holds(state.app.editor.song) and ui.every("save", save_interval) {
     save_song(path, edit state, may_overwrite: false)
   }
@@ -82,11 +100,13 @@ fn save_at_end(path: Path, edit state: State) {
   fail Failure { message: "the song isn't saved, so it's printed above: {reason}" }
 }
 
-fn edit_song(path: Path) -> ui.Ending {
+fn edit_song(path: Path, sheet_width: sheet.Width) -> ui.Ending {
   var state = load_state(path) catch e { fail Failure { message: "{e}" } }
+  state.app.sheet_width = sheet_width
   (ending, received) = terminal.full_screen(time_to_stop, screen => with ScreenIo = screen.io() {
     ui.run(edit state, (edit draft, edit provider) => with ui.View = edit provider {
       view.show(edit draft.app)
+      serve_request(path, edit draft)
       keep_saved(path, edit draft)
       if draft.app.mode is not :choosing_capo(_) { remember_known_chords(edit draft) }
     })
@@ -113,7 +133,10 @@ fn main() -> u8 {
     return 0
   }
 
-  ending = edit_song(options.song.path()) catch e { return io.report(1, "chords: {e.message}") }
+  ending = edit_song(options.song.path(), options.width) catch e {
+    return io.report(1, "chords: {e.message}")
+  }
+
   match ending {
     :quit => 0
     :interrupted => 130  // as a shell reports Ctrl-C

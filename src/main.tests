@@ -154,6 +154,17 @@ test "--print writes the sheet, and needs no terminal" with scenarios {
   })
 }
 
+test "Ctrl-P writes the sheet to a text file, or says why it can't" with scenarios {
+  on_machine(() => {
+    process = open("song.cho --width 40")
+    press(process, ctrl('p'), "40 columns wide")
+    press(process, "\r", "Wrote song.sheet.txt")
+    expect read_file("song.sheet.txt") == "Key of G\n\nG\nla\n"
+    set_free_bytes(0)
+    press(process, "{ctrl('p')}\r", "The sheet wasn't written")
+  })
+}
+
 test "a file that isn't text is refused" with scenarios {
   on_machine(() => {
     write_file("song.cho", [0xff, 0xfe])

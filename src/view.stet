@@ -7,6 +7,7 @@ import ./details_dialog
 import ./hints
 import ./key_dialog
 import ./page
+import ./sheet_dialog
 import ./song { Song }
 
 const bar_style = Style { reverse: true }
@@ -35,6 +36,7 @@ pub fn show(edit app: App) {
     :choosing_key(selected) => key_dialog.show(edit app, selected)
     :choosing_capo(picked) => capo_dialog.show(edit app, picked)
     :editing_details(_, _) => details_dialog.show(edit app)
+    :previewing_sheet => sheet_dialog.show(edit app)
   })
 }
 
@@ -56,11 +58,19 @@ fn save_warning(saving: Saving) {
 
 fn commands(edit app: App) {
   ui.label(if app.notice.is_empty() { cursor_hint(app) } else { app.notice }, style: notice_style)
-  hints.show([("^K", "chord"), ("^T", "key"), ("^O", "capo"), ("^E", "title"), ("^Q", "quit")])
+  hints.show([
+    ("^K", "chord"),
+    ("^T", "key"),
+    ("^O", "capo"),
+    ("^E", "title"),
+    ("^P", "print"),
+    ("^Q", "quit"),
+  ])
   if is_ctrl('k') { app.mode = :naming_chord("") }
   if is_ctrl('t') { key_dialog.open(edit app) }
   if is_ctrl('o') { capo_dialog.open(edit app) }
   if is_ctrl('e') { details_dialog.open(edit app) }
+  if is_ctrl('p') { app.mode = :previewing_sheet }
 }
 
 fn cursor_hint(app: App) -> Text {
