@@ -2,11 +2,15 @@
 import unicode
 import ./capo { Fret }
 import ./chord { Chord }
+import ./history { Direction, History }
 import ./key { Key }
 import ./layout
 import ./lyric { Cell }
 import ./motion { Motion }
 import ./song { Song }
+
+// Edits of one kind in a row are undone together.
+type Run = typing | erasing
 
 pub type Editor {
   pub readonly song: Song,
@@ -15,14 +19,32 @@ pub type Editor {
   goal_column: Int? = none,
   // Each word that's typed takes one waiting chord, and leaves the rest for the words after it.
   word_has_chord: Bool = false,
+  history: History,
+  run: Run? = none,
 }
 
-pub fn Editor.new(take song: Song) -> Editor { Editor { song } }
+pub fn Editor.new(take song: Song) -> Editor { Editor { history: History.new(song), song } }
 
 fn Editor.place_cursor(edit self, at: Size) {
   @cursor = at
   @goal_column = none
   @word_has_chord = false
+  @run = none
+}
+
+// Call this before any change to the song.
+fn Editor.begin_edit(edit self, run: Run? = none) {
+  if run is none or run != @run { @history.begin_step(@song, @cursor) }
+  @run = run
+}
+
+// Returns false if there's nothing to undo or redo.
+pub fn Editor.travel(edit self, direction: Direction) -> Bool {
+  @run = none
+  (song, cursor) = @history.travel(direction, @song, @cursor) else return false
+  @song = song
+  @place_cursor(cursor)
+  true
 }
 
 pub fn Editor.move(edit self, motion: Motion) { @place_cursor(motion.from(@song.cells, @cursor)) }
@@ -38,15 +60,18 @@ pub fn Editor.move_by_rows(edit self, count: Int, width: Size) {
 
 pub fn Editor.type_char(edit self, char: Char) {
   if char.is_unsafe_to_print() { return }
+  @begin_edit(:typing)
   if lyric.extend_letter(edit @song.cells, @cursor, char) { return }
   can_be_sung = unicode.is_letter(char) or unicode.is_digit(char)
   lyric.add_letter(edit @song.cells, @cursor, "{char}", can_be_sung and not @word_has_chord)
   word_has_chord = char != ' ' and (@word_has_chord or @chord_at_cursor() is not none)
   @place_cursor(@cursor + 1)
   @word_has_chord = word_has_chord
+  if char != ' ' { @run = :typing }
 }
 
 pub fn Editor.insert(edit self, cells: [Cell]) {
+  @begin_edit()
   lyric.splice(edit @song.cells, @cursor, @cursor, cells)
   @place_cursor(@cursor + cells.size)
 }
@@ -54,8 +79,10 @@ pub fn Editor.insert(edit self, cells: [Cell]) {
 // An erased letter's chord waits after the cursor, so holding Backspace down loses no chord.
 pub fn Editor.backspace(edit self) {
   if @cursor == 0 { return }
+  @begin_edit(:erasing)
   @place_cursor(@cursor - 1)
   erase_cell(edit @song.cells, @cursor)
+  @run = :erasing
 }
 
 // This passes over waiting chords to the letter after them, for the same reason.
@@ -64,8 +91,10 @@ pub fn Editor.delete(edit self) {
   if rest.is_empty() { return }
   next = rest.find_where(cell => cell is not :waiting(_))
   skipped = if next is some(n) and rest[n] is :letter(_, _) { n } else { 0 }
+  @begin_edit(:erasing)
   erase_cell(edit @song.cells, @cursor + skipped)
   @place_cursor(@cursor)
+  @run = :erasing
 }
 
 // Erases a letter and leaves its chord waiting, or removes a line's end or a waiting chord.
@@ -80,21 +109,30 @@ fn erase_cell(edit cells: List<Cell>, at: Size) {
 pub fn Editor.chord_at_cursor(self) -> Chord? { (try @song.cells.get(@cursor)).chord() }
 
 pub fn Editor.pin(edit self, chord: Chord) {
+  @begin_edit()
   lyric.pin(edit @song.cells, @cursor, chord)
   @place_cursor(@cursor)
 }
 
 pub fn Editor.unpin(edit self) {
   if @chord_at_cursor() is none { return }
+  @begin_edit()
   lyric.unpin(edit @song.cells, @cursor, @cursor + 1)
   @place_cursor(@cursor)
 }
 
-pub fn Editor.transpose(edit self, semitones: Int) { @song = @song.transposed(semitones) }
+pub fn Editor.transpose(edit self, semitones: Int) {
+  @begin_edit()
+  @song = @song.transposed(semitones)
+}
 
-pub fn Editor.set_capo(edit self, fret: Fret) { @song = @song.with_capo(fret) }
+pub fn Editor.set_capo(edit self, fret: Fret) {
+  @begin_edit()
+  @song = @song.with_capo(fret)
+}
 
 pub fn Editor.set_details(edit self, title: Str, stated_key: Key?) {
+  @begin_edit()
   @song.title = title
   @song.stated_key = stated_key
 }

@@ -3,7 +3,7 @@ import ./notation { cells_from, chord_named, notation_of }
 // The | in `notation` is the cursor.
 fn editing(notation: Str) -> Editor {
   cells = cells_from(notation.replace("|", ""))
-  Editor { song: Song { cells }, cursor: cells_from(notation.cut('|').0).size }
+  Editor { ..Editor.new(Song { cells }), cursor: cells_from(notation.cut('|').0).size }
 }
 
 fn Editor.shown(self) -> Text {
@@ -94,4 +94,25 @@ test "Up and Down keep their column, through short, spread and wrapped rows" {
   expect editor.shown() == "abcdefg\na\n[Cmaj7]a |[G]bcd efghij"
   editor.move_by_rows(5, 10)
   expect editor.shown() == "abcdefg\na\n[Cmaj7]a [G]bcd efgh|ij"
+}
+
+test "a word at a time is undone and redone, and the cursor goes with it" {
+  var editor = editing("|[G]la")
+  editor.type_text("one two ")
+  editor.backspace()
+  editor.backspace()
+  expect editor.travel(:undo) and editor.shown() == "one two |[G]la"
+  expect editor.travel(:undo) and editor.shown() == "one |[G]la"
+  expect editor.travel(:undo) and editor.shown() == "|[G]la" and not editor.travel(:undo)
+  expect editor.travel(:redo) and editor.shown() == "one |[G]la"
+  editor.type_text("x")
+  expect not editor.travel(:redo) and editor.shown() == "one x|[G]la"
+}
+
+test "undoing a change of key or capo brings back the chords as they were typed" {
+  var editor = editing("|[Gb]one [Cb]two [Gb]three")
+  original = editor.song
+  editor.transpose(1)
+  editor.set_capo(2)
+  expect editor.travel(:undo) and editor.travel(:undo) and editor.song == original
 }

@@ -64,6 +64,7 @@ fn commands(edit app: App) {
     ("^O", "capo"),
     ("^E", "title"),
     ("^P", "print"),
+    ("^Z", "undo"),
     ("^Q", "quit"),
   ])
   if is_ctrl('k') { app.mode = :naming_chord("") }
@@ -71,6 +72,8 @@ fn commands(edit app: App) {
   if is_ctrl('o') { capo_dialog.open(edit app) }
   if is_ctrl('e') { details_dialog.open(edit app) }
   if is_ctrl('p') { app.mode = :previewing_sheet }
+  if is_ctrl('z') and not app.editor.travel(:undo) { app.notice = "There's nothing to undo." }
+  if is_ctrl('y') and not app.editor.travel(:redo) { app.notice = "There's nothing to redo." }
 }
 
 fn cursor_hint(app: App) -> Text {

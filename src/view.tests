@@ -55,3 +55,11 @@ test "pasted lines are added as words, with any chords that they have in bracket
   user.press("\x1b[200~one\r\t[C]two\x1b[201~")
   expect user.lyric() == "one\n [C]two[G]la"
 }
+
+test "Ctrl-Z undoes, and Ctrl-Y redoes" {
+  var user = Typist("[G]la")
+  user.press("{ctrl('d')}{ctrl('z')}{ctrl('z')}")
+  expect user.lyric() == "[G]la" and user.sees("nothing to undo")
+  user.press(ctrl('y'))
+  expect user.lyric() == "la"
+}
