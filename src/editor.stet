@@ -15,6 +15,9 @@ type Run = typing | erasing
 pub type Editor {
   pub readonly song: Song,
   pub readonly cursor: Size = 0,
+  // The other end of the selection.
+  anchor: Size? = none,
+  clipboard: Frozen<List<Cell>> = Frozen.of([]),
   // The column that Up and Down aim for, so that a short line on the way doesn't change it.
   goal_column: Int? = none,
   // Each word that's typed takes one waiting chord, and leaves the rest for the words after it.
@@ -27,6 +30,7 @@ pub fn Editor.new(take song: Song) -> Editor { Editor { history: History.new(son
 
 fn Editor.place_cursor(edit self, at: Size) {
   @cursor = at
+  @anchor = none
   @goal_column = none
   @word_has_chord = false
   @run = none
@@ -47,20 +51,46 @@ pub fn Editor.travel(edit self, direction: Direction) -> Bool {
   true
 }
 
-pub fn Editor.move(edit self, motion: Motion) { @place_cursor(motion.from(@song.cells, @cursor)) }
+// The selected cells are those from the first position up to the second, so there may be none.
+pub fn Editor.selection(self) -> (Size, Size) {
+  other = @anchor else @cursor
+  (min(other, @cursor), max(other, @cursor))
+}
+
+pub fn Editor.has_selection(self) -> Bool { @anchor is some(other) and other != @cursor }
+
+pub fn Editor.move_to(edit self, at: Size, selects: Bool) {
+  require at <= @song.cells.size
+
+  anchor = @anchor else @cursor
+  @place_cursor(at)
+  if selects { @anchor = anchor }
+}
+
+pub fn Editor.move(edit self, motion: Motion, selects: Bool = false) {
+  @move_to(motion.from(@song.cells, @cursor), selects)
+}
 
 // Moves down by `count` rows, or up if it's negative, in a lyric that's wrapped at `width`.
-pub fn Editor.move_by_rows(edit self, count: Int, width: Size) {
+pub fn Editor.move_by_rows(edit self, count: Int, width: Size, selects: Bool = false) {
   rows = layout.rows_of(@song.cells, width)
   from = layout.row_holding(rows, @cursor)
   column = @goal_column else rows[from].column_of(@song.cells, @cursor)
-  @place_cursor(rows[(from + count).clamp(0, rows.size - 1)].position_at(@song.cells, column))
+  to = (from + count).clamp(0, rows.size - 1)
+  @move_to(rows[to].position_at(@song.cells, column), selects)
   @goal_column = column
 }
 
+// Typing over a selection rewrites its words, and their chords wait for the new ones.
 pub fn Editor.type_char(edit self, char: Char) {
   if char.is_unsafe_to_print() { return }
   @begin_edit(:typing)
+  if @has_selection() {
+    (from, to) = @selection()
+    lyric.erase(edit @song.cells, from, to)
+    @place_cursor(from)
+  }
+
   if lyric.extend_letter(edit @song.cells, @cursor, char) { return }
   can_be_sung = unicode.is_letter(char) or unicode.is_digit(char)
   lyric.add_letter(edit @song.cells, @cursor, "{char}", can_be_sung and not @word_has_chord)
@@ -70,14 +100,17 @@ pub fn Editor.type_char(edit self, char: Char) {
   if char != ' ' { @run = :typing }
 }
 
+// The cells take the place of any selection, and of its chords.
 pub fn Editor.insert(edit self, cells: [Cell]) {
   @begin_edit()
-  lyric.splice(edit @song.cells, @cursor, @cursor, cells)
-  @place_cursor(@cursor + cells.size)
+  (from, to) = @selection()
+  lyric.splice(edit @song.cells, from, to, cells)
+  @place_cursor(from + cells.size)
 }
 
 // An erased letter's chord waits after the cursor, so holding Backspace down loses no chord.
 pub fn Editor.backspace(edit self) {
+  if @has_selection() { return @insert([]) }
   if @cursor == 0 { return }
   @begin_edit(:erasing)
   @place_cursor(@cursor - 1)
@@ -87,6 +120,7 @@ pub fn Editor.backspace(edit self) {
 
 // This passes over waiting chords to the letter after them, for the same reason.
 pub fn Editor.delete(edit self) {
+  if @has_selection() { return @insert([]) }
   rest = @song.cells[@cursor..]
   if rest.is_empty() { return }
   next = rest.find_where(cell => cell is not :waiting(_))
@@ -114,11 +148,40 @@ pub fn Editor.pin(edit self, chord: Chord) {
   @place_cursor(@cursor)
 }
 
+// Removes the chords in the selection, or else the one at the cursor.
 pub fn Editor.unpin(edit self) {
-  if @chord_at_cursor() is none { return }
+  if not @has_selection() and @chord_at_cursor() is none { return }
+  (from, to) = if @has_selection() { @selection() } else { (@cursor, @cursor + 1) }
   @begin_edit()
-  lyric.unpin(edit @song.cells, @cursor, @cursor + 1)
-  @place_cursor(@cursor)
+  lyric.unpin(edit @song.cells, from, to)
+  @place_cursor(from)
+}
+
+// Copying and cutting take the selection, or else the cursor's whole line.
+fn Editor.copied_range(self) -> (Size, Size) {
+  if @has_selection() { return @selection() }
+  end = lyric.line_end(@song.cells, @cursor)
+  (lyric.line_start(@song.cells, @cursor), min(end + 1, @song.cells.size))
+}
+
+pub fn Editor.copy_cells(edit self) {
+  (from, to) = @copied_range()
+  var cells = copy @song.cells[from..to]
+  if not @has_selection() and cells.last() is not some(:line_end) { cells.push(:line_end) }
+  @clipboard = Frozen.of(cells)
+}
+
+pub fn Editor.cut(edit self) {
+  @copy_cells()
+  (from, to) = @copied_range()
+  @begin_edit()
+  lyric.splice(edit @song.cells, from, to, [])
+  @place_cursor(from)
+}
+
+pub fn Editor.paste(edit self) {
+  cells = @clipboard
+  if not cells.is_empty() { @insert(cells.value) }
 }
 
 pub fn Editor.transpose(edit self, semitones: Int) {

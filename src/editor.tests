@@ -116,3 +116,38 @@ test "undoing a change of key or capo brings back the chords as they were typed"
   editor.set_capo(2)
   expect editor.travel(:undo) and editor.travel(:undo) and editor.song == original
 }
+
+fn selecting(notation: Str, motion: Motion) -> Editor {
+  var editor = editing(notation)
+  editor.move(motion, selects: true)
+  editor
+}
+
+test "a selection is rewritten under its chords, removed with them, or stripped of them" {
+  selected = selecting("[D]a |[G]one [C]two\n[D]b", :line_end)
+  var rewritten = copy selected, removed = copy selected, stripped = copy selected
+  rewritten.type_text("so far")
+  expect rewritten.shown() == "[D]a [G]so [C]far|\n[D]b"
+  if each(true, false) { removed.backspace() } else { removed.delete() }
+  expect removed.shown() == "[D]a |\n[D]b"
+  stripped.unpin()
+  expect stripped.shown() == "[D]a |one two\n[D]b"
+}
+
+test "words are copied with their chords" {
+  var editor = selecting("oh [G]la|", :word_left)
+  editor.copy_cells()
+  editor.move(:song_start)
+  editor.paste()
+  expect editor.shown() == "[G]la|oh [G]la"
+}
+
+test "with no selection, a whole line is cut, even the last" {
+  var editor = editing("[G]one\n[C]t|wo")
+  editor.cut()
+  editor.move(:song_start)
+  editor.paste()
+  expect editor.shown() == "[C]two\n|[G]one\n"
+  editor.cut()
+  expect editor.shown() == "[C]two\n|"
+}

@@ -174,10 +174,11 @@ test "a file that isn't text is refused" with scenarios {
   })
 }
 
-test "Ctrl-C isn't a success" with scenarios {
+test "Ctrl-C copies, but in a dialog it interrupts, which isn't a success" with scenarios {
   on_machine(() => {
     process = open()
-    process.type_text(ctrl('c'))
+    press(process, ctrl('c'), "Copied")
+    process.type_text("{ctrl('t')}{ctrl('c')}")
     expect process.wait_for_exit(5s) == 130
   })
 }

@@ -48,11 +48,13 @@ fn handle(edit editor: Editor, event: Event, width: Size, height: Size) -> Bool 
     :key(:delete, _) => editor.delete()
     :key(:char('d'), :ctrl) => editor.unpin()
     :key(:tab, mods) => editor.move(if mods.has_shift { :previous_chord } else { :next_chord })
-    :key(:up, _) => editor.move_by_rows(-1, width)
-    :key(:down, _) => editor.move_by_rows(1, width)
-    :key(:page_up, _) => editor.move_by_rows(-rows_per_page, width)
-    :key(:page_down, _) => editor.move_by_rows(rows_per_page, width)
-    :key(key, mods) => editor.move(motion_for(key, mods.has_ctrl) else return false)
+    :key(:char('x'), :ctrl) => editor.cut()
+    :key(:char('v'), :ctrl) => editor.paste()
+    :key(:up, mods) => editor.move_by_rows(-1, width, mods.has_shift)
+    :key(:down, mods) => editor.move_by_rows(1, width, mods.has_shift)
+    :key(:page_up, mods) => editor.move_by_rows(-rows_per_page, width, mods.has_shift)
+    :key(:page_down, mods) => editor.move_by_rows(rows_per_page, width, mods.has_shift)
+    :key(key, mods) => editor.move(motion_for(key, mods.has_ctrl) else return false, mods.has_shift)
     :paste(text) => editor.insert(song_file.read_cells(text))
     else => return false
   }
@@ -102,12 +104,18 @@ fn draw(edit frame: Frame, edit app: App, width: Size) {
 // Draws the row's words on `line`, and its chords above them.
 fn draw_row(edit frame: Frame, line: Int, row: Row, app: App) {
   cells = app.editor.song.cells
+  cursor = app.editor.cursor
+  (from, to) = if app.mode is :naming_chord(_) {
+    (cursor, cursor + 1)
+  } else {
+    app.editor.selection()
+  }
 
   // The letters cover all of this but the hyphens in a spread word.
   frame.put(margin, line, row.word_line(cells), Style { dim: true })
   for i, cell in cells[row.start..row.end()] {
     column = margin + row.columns[i]
-    is_marked = app.mode is :naming_chord(_) and row.start + i == app.editor.cursor
+    is_marked = from <= row.start + i < to
     match cell {
       :letter(text, chord) => {
         frame.put(column, line, text, Style { underline: chord is not none, reverse: is_marked })

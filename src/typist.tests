@@ -10,6 +10,7 @@ pub const up = "\x1b[A"
 pub const down = "\x1b[B"
 pub const right = "\x1b[C"
 pub const left = "\x1b[D"
+pub const shift_right = "\x1b[1;2C"
 pub const home = "\x1b[H"
 pub const escape = "\x1b"
 

@@ -72,6 +72,11 @@ fn commands(edit app: App) {
   if is_ctrl('o') { capo_dialog.open(edit app) }
   if is_ctrl('e') { details_dialog.open(edit app) }
   if is_ctrl('p') { app.mode = :previewing_sheet }
+  if is_ctrl('c') {
+    app.editor.copy_cells()
+    app.notice = "Copied, with the chords. Ctrl-V pastes, and Ctrl-Q quits."
+  }
+
   if is_ctrl('z') and not app.editor.travel(:undo) { app.notice = "There's nothing to undo." }
   if is_ctrl('y') and not app.editor.travel(:redo) { app.notice = "There's nothing to redo." }
 }

@@ -1,4 +1,4 @@
-import ./typist { Typist, ctrl, down, escape, home, left, right }
+import ./typist { Typist, ctrl, down, escape, home, left, right, shift_right }
 
 test "a chord is dropped onto a letter, and floats above it" {
   var user = Typist()
@@ -62,4 +62,12 @@ test "Ctrl-Z undoes, and Ctrl-Y redoes" {
   expect user.lyric() == "[G]la" and user.sees("nothing to undo")
   user.press(ctrl('y'))
   expect user.lyric() == "la"
+}
+
+test "Shift selects, and the selection is shown, cut and pasted" {
+  var user = Typist("[G]la di")
+  user.press(shift_right.repeat(2))
+  expect user.frame().runs()[2].any(run => run.text == "a" and run.style.reverse)
+  user.press("{ctrl('x')}{right}{ctrl('v')}")
+  expect user.lyric() == " [G]ladi"
 }
