@@ -180,8 +180,7 @@ pub fn Editor.cut(edit self) {
 }
 
 pub fn Editor.paste(edit self) {
-  cells = @clipboard
-  if not cells.is_empty() { @insert(cells.value) }
+  if not @clipboard.is_empty() { @insert(copy @clipboard.value) }
 }
 
 pub fn Editor.transpose(edit self, semitones: Int) {

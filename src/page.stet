@@ -1,6 +1,6 @@
 // The middle of the screen, where the song is written.
 import extra/term_ui as ui
-import extra/tui { Event, Frame, Key, Mods, Style }
+import extra/tui { Event, Frame, Key, MouseEvent, Style }
 import ./app { App }
 import ./editor { Editor }
 import ./layout { Row }
@@ -13,12 +13,17 @@ const waiting_style = Style { color: :yellow, bold: true }
 
 // The columns on each side of the lyric. The cursor uses the right one after a full row.
 const margin = 2
+const rows_per_notch = 3
 
 pub fn show(edit app: App) {
   ui.with_size((columns, height) => {
     width = max(columns - 2 * margin, 1)
     if app.mode is :writing {
-      ui.on_event(event => handle(edit app.editor, event, width, height))
+      ui.on_event(event => if event is :mouse(mouse) {
+        handle_mouse(edit app, mouse, width)
+      } else {
+        handle_key(edit app.editor, event, width, height)
+      })
     }
 
     ui.canvas((edit frame) => draw(edit frame, edit app, width))
@@ -38,7 +43,7 @@ table motion_for(key: Key, has_ctrl: Bool) -> Motion? {
 }
 
 // Returns false for an event that isn't for the lyric.
-fn handle(edit editor: Editor, event: Event, width: Size, height: Size) -> Bool {
+fn handle_key(edit editor: Editor, event: Event, width: Size, height: Size) -> Bool {
   // A row with chords takes two lines, so this many always fit.
   rows_per_page = max(height / 2, 1)
   match event {
@@ -60,6 +65,33 @@ fn handle(edit editor: Editor, event: Event, width: Size, height: Size) -> Bool 
   }
 
   true
+}
+
+fn handle_mouse(edit app: App, mouse: MouseEvent, width: Size) -> Bool {
+  match mouse.act {
+    :press(:left) =>
+      app.editor.move_to(position_under(mouse, app, width), selects: mouse.mods.has_shift)
+    :drag(:left) => app.editor.move_to(position_under(mouse, app, width), selects: true)
+    :scroll_up => app.editor.move_by_rows(-rows_per_notch, width)
+    :scroll_down => app.editor.move_by_rows(rows_per_notch, width)
+    else => return false
+  }
+
+  true
+}
+
+// A click on a row's chords counts as one on its words.
+fn position_under(mouse: MouseEvent, app: App, width: Size) -> Size {
+  cells = app.editor.song.cells
+  var lines = 0
+  rows = layout.rows_of(cells, width)
+  for index in app.top_row..rows.size {
+    row = rows[index]
+    lines += lines_of(row, cells)
+    if mouse.row < lines { return row.position_at(cells, mouse.column - margin) }
+  }
+
+  cells.size
 }
 
 fn lines_of(row: Row, cells: [Cell]) -> Size {

@@ -71,3 +71,20 @@ test "Shift selects, and the selection is shown, cut and pasted" {
   user.press("{ctrl('x')}{right}{ctrl('v')}")
   expect user.lyric() == " [G]ladi"
 }
+
+// Columns and lines count from 1 here, as a terminal's do.
+fn click(column: Int, line: Int) -> Text { "\x1b[<0;{column};{line}M" }
+
+test "a click on a letter, or above it, puts the cursor there, and a drag selects" {
+  var user = Typist("one\n[Cmaj7]a [G]bcd")
+  user.press("{click(10, each(3, 4))}{ctrl('k')}D\r")
+  expect user.lyric() == "one\n[Cmaj7]a [G]b[D]cd"
+  user.press("{click(4, 2)}\x1b[<32;1;20M\x7f")
+  expect user.lyric() == "o"
+}
+
+test "the wheel moves through the song" {
+  var user = Typist("la\n".repeat(10))
+  user.press("\x1b[<65;5;5M\x1b[<65;5;5M\x1b[<64;5;5M")
+  expect user.app.editor.cursor == 9
+}
