@@ -18,6 +18,7 @@ pub type Mode =
   | choosing_capo(Fret?)
   | editing_details(title: Text, key_name: Text)
   | previewing_sheet
+  | reading_help
 
 // How the last attempt to save the song went.
 pub type Saving = saved | changed_elsewhere | failed(Text)

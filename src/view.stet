@@ -4,6 +4,7 @@ import extra/tui { Style }
 import ./app { App, Saving }
 import ./capo_dialog
 import ./details_dialog
+import ./help_dialog
 import ./hints
 import ./key_dialog
 import ./page
@@ -37,6 +38,7 @@ pub fn show(edit app: App) {
     :choosing_capo(picked) => capo_dialog.show(edit app, picked)
     :editing_details(_, _) => details_dialog.show(edit app)
     :previewing_sheet => sheet_dialog.show(edit app)
+    :reading_help => help_dialog.show(edit app)
   })
 }
 
@@ -65,6 +67,7 @@ fn commands(edit app: App) {
     ("^E", "title"),
     ("^P", "print"),
     ("^Z", "undo"),
+    ("^G", "help"),
     ("^Q", "quit"),
   ])
   if is_ctrl('k') { app.mode = :naming_chord("") }
@@ -72,6 +75,7 @@ fn commands(edit app: App) {
   if is_ctrl('o') { capo_dialog.open(edit app) }
   if is_ctrl('e') { details_dialog.open(edit app) }
   if is_ctrl('p') { app.mode = :previewing_sheet }
+  if is_ctrl('g') or ui.is_pressed(:function(1)) { app.mode = :reading_help }
   if is_ctrl('c') {
     app.editor.copy_cells()
     app.notice = "Copied, with the chords. Ctrl-V pastes, and Ctrl-Q quits."

@@ -88,3 +88,12 @@ test "the wheel moves through the song" {
   user.press("\x1b[<65;5;5M\x1b[<65;5;5M\x1b[<64;5;5M")
   expect user.app.editor.cursor == 9
 }
+
+test "the main keys fit on one line, and the help has the rest" {
+  var user = Typist()
+  expect user.sees("^K chord  ^T key  ^O capo  ^E title  ^P print  ^Z undo  ^G help  ^Q quit")
+  user.press(ctrl('g'))
+  expect user.sees("Undo and redo") and user.sees("Esc back")
+  user.press(escape)
+  expect user.app.mode is :writing
+}
