@@ -5,7 +5,7 @@ import ./chord { Chord }
 import ./history { Direction, History }
 import ./key { Key }
 import ./layout
-import ./lyric { Cell }
+import ./lyric { Cell, chords_in, only_changes }
 import ./motion { Motion }
 import ./song { Song }
 
@@ -83,7 +83,23 @@ pub fn Editor.move_by_rows(edit self, count: Int, width: Size, selects: Bool = f
 
 // Typing over a selection rewrites its words, and their chords wait for the new ones.
 pub fn Editor.type_char(edit self, char: Char) {
-  if char.is_unsafe_to_print() { return }
+  require @selection().1 <= @song.cells.size
+
+  // Besides the selection, only a waiting chord after it may get a letter, and only the letter
+  // before it may get an accent.
+  spec was = old @song.cells
+  spec start = old @selection().0
+  spec end = old @selection().1
+  claim chords_in(@song.cells) == chords_in(was)
+  claim only_changes(
+    was,
+    @song.cells,
+    max(start - 1, 0),
+    if was.get(end) is some(:waiting(_)) { end + 1 } else { end },
+  )
+  claim if start > 0 { @song.cells[start - 1].chord() == was[start - 1].chord() }
+
+  if not lyric.is_printable(char) { return }
   @begin_edit(:typing)
   if @has_selection() {
     (from, to) = @selection()
@@ -102,6 +118,11 @@ pub fn Editor.type_char(edit self, char: Char) {
 
 // The cells take the place of any selection, and of its chords.
 pub fn Editor.insert(edit self, cells: [Cell]) {
+  require @selection().1 <= @song.cells.size
+  spec start = old @selection().0
+  spec end = old @selection().1
+  claim @song.cells == (old @song.cells)[..start] + cells + (old @song.cells)[end..]
+
   @begin_edit()
   (from, to) = @selection()
   lyric.splice(edit @song.cells, from, to, cells)
@@ -110,6 +131,19 @@ pub fn Editor.insert(edit self, cells: [Cell]) {
 
 // An erased letter's chord waits after the cursor, so holding Backspace down loses no chord.
 pub fn Editor.backspace(edit self) {
+  require @selection().1 <= @song.cells.size
+  spec start = old @selection().0
+  spec end = old @selection().1
+  claim only_changes(
+    old @song.cells,
+    @song.cells,
+    if start == end { max(start - 1, 0) } else { start },
+    end,
+  )
+  claim if start == end and (old @song.cells).get(start - 1) is not some(:waiting(_)) {
+    chords_in(@song.cells) == chords_in(old @song.cells)
+  }
+
   if @has_selection() { return @insert([]) }
   if @cursor == 0 { return }
   @begin_edit(:erasing)
@@ -120,6 +154,21 @@ pub fn Editor.backspace(edit self) {
 
 // This passes over waiting chords to the letter after them, for the same reason.
 pub fn Editor.delete(edit self) {
+  require @selection().1 <= @song.cells.size
+  spec was = old @song.cells
+  spec start = old @selection().0
+  spec end = old @selection().1
+  spec next_letter = was[start..].find_where(cell => cell is not :waiting(_)) else was.size
+  claim only_changes(
+    was,
+    @song.cells,
+    start,
+    if start == end { min(start + next_letter + 1, was.size) } else { end },
+  )
+  claim if start == end and was.get(start + next_letter) is some(:letter(_, _)) {
+    chords_in(@song.cells) == chords_in(was)
+  }
+
   if @has_selection() { return @insert([]) }
   rest = @song.cells[@cursor..]
   if rest.is_empty() { return }

@@ -20,6 +20,9 @@ pub fn Cell.chord(self) -> Chord? {
 
 pub fn Cell.is_space(self) -> Bool { self is :letter(" ", _) }
 
+// A byte-order mark can't be a letter, since it would be lost from the start of the song's file.
+pub fn is_printable(char: Char) -> Bool { not char.is_unsafe_to_print() and char != '\u{feff}' }
+
 // Returns the cells of plain text. Tabs become spaces, and other control characters are left out.
 pub fn cells_of(text: Str) -> List<Cell> {
   var printable = ""
@@ -27,7 +30,7 @@ pub fn cells_of(text: Str) -> List<Cell> {
     match char {
       '\n' | '\r' | '\u{2028}' | '\u{2029}' => printable.push('\n')
       '\t' => printable.push(' ')
-      else => if not char.is_unsafe_to_print() { printable.push_char(char) }
+      else => if is_printable(char) { printable.push_char(char) }
     }
   }
 
@@ -48,7 +51,7 @@ pub fn line_end(cells: [Cell], at: Size) -> Size {
 }
 
 // Every letter before `from`, and from `to` on, is still there in order, under the chord it had.
-spec fn only_changes(before: [Cell], after: [Cell], from: Int, to: Int) -> Bool {
+pub spec fn only_changes(before: [Cell], after: [Cell], from: Int, to: Int) -> Bool {
   kept = before.size - to
   0 <= from <= to <= before.size
     and from + kept <= after.size

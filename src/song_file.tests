@@ -18,6 +18,10 @@ test "a file from another program is read, with its byte-order mark and CR LF" {
   expect notation_of(found.cells) == "\{artist: Anon}\n[G]_[C]la la"
 }
 
+test "a stray byte-order mark isn't a letter" {
+  expect write(read("\u{feff}\u{feff}\u{feff}la")) == "la\n"
+}
+
 test "what isn't understood is kept as words, and written back as it was" {
   text =
     each("[Chorus] [a] [N.C.] [G\n", "\{capo: 12}\n\{key: H}\n\{start_of_chorus}\n", "\n\nla\n")

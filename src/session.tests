@@ -1,0 +1,121 @@
+// Whole sessions of generated keys, checked against what the user must be able to count on.
+import ./notation { Piece, cells_from_pieces, notation_of }
+import ./song_file
+import ./typist { Typist, ctrl }
+
+table Stroke  | keys: Str {
+  letter      | "a"
+  space       | " "
+  wide        | "歌"
+  accent      | "\u{301}"
+  bracket     | "["
+  enter       | "\r"
+  backspace   | "\x7f"
+  delete      | "\x1b[3~"
+  left        | "\x1b[D"
+  right       | "\x1b[C"
+  up          | "\x1b[A"
+  down        | "\x1b[B"
+  end         | "\x1b[F"
+  page_down   | "\x1b[6~"
+  next_chord  | "\t"
+  select_left | "\x1b[1;6D"
+  select_down | "\x1b[1;2B"
+  click       | "\x1b[<0;6;3M"
+  drag        | "\x1b[<32;1;1M"
+  pin         | "\x0bF#m7\r"
+  unpin       | "\x04"
+  copy_line   | "\x03"
+  cut         | "\x18"
+  paste       | "\x16"
+  paste_text  | "\x1b[200~[D]o\rh\x1b[201~"
+  undo        | "\x1a"
+  redo        | "\x19"
+  transpose   | "\x14\x1b[A\r"
+  capo        | "\x0f\r"
+  title       | "\x05T\r"
+  preview     | "\x10\r"
+}
+
+type Side = Int where 1 <= it <= 40
+
+test "whatever is typed, in any window, can be undone and redone" (
+  pieces: List<Piece>,
+  strokes: List<Stroke>,
+  size: (Side, Side),
+) {
+  set_time_limit(120s)
+  var user = Typist(notation_of(cells_from_pieces(pieces)), size)
+  original = copy user.app.editor.song
+  for stroke in strokes {
+    user.press(stroke.keys)
+    expect user.app.mode is :writing
+    expect user.app.editor.selection().1 <= user.app.editor.song.cells.size
+  }
+
+  var editor = copy user.app.editor, steps = 0
+  while editor.travel(:undo) { steps += 1 }
+  expect editor.song == original
+  for _ in 0..steps { expect editor.travel(:redo) }
+  expect editor.song == user.app.editor.song
+}
+
+test "whatever is typed comes back from the file, with each chord where it was" (
+  strokes: List<Stroke>,
+) {
+  set_time_limit(120s)
+  var user = Typist()
+  for stroke in strokes { user.press(stroke.keys) }
+  typed = user.app.editor.song
+  reopened = song_file.read(song_file.write(typed))
+  expect notation_of(reopened.cells) == notation_of(typed.cells)
+  expect (reopened.title, reopened.capo) == (typed.title, typed.capo)
+}
+
+// Each chord on the screen, with the text under it, in the order that they're read.
+fn chords_on_screen(edit user: Typist) -> List<(Text, Text)> {
+  lines = user.frame().text().lines().map(line => copy line)
+  var found = List<(Text, Text)>()
+
+  // The title is on the first line, and the key hints wrap onto several in a narrow window.
+  hints_start = lines.find_where(line => line.contains("^K")) else panic("there are no hints")
+  for row in 1..hints_start {
+    for column, byte in lines[row].bytes {
+      if byte is 'A'..='G' {
+        found.push(("{Char(byte)}", "{Char(lines[row + 1][column])}"))
+      }
+    }
+  }
+
+  found
+}
+
+table Elsewhere | keys: Str {
+  letter        | "a"
+  word          | "aaaaaaa"
+  space         | " "
+  enter         | "\r"
+  left          | "\x1b[D"
+  right         | "\x1b[C"
+  down          | "\x1b[B"
+  next_chord    | "\t"
+  backspace     | "\x7f"
+  delete        | "\x1b[3~"
+}
+
+type Columns = Int where 8 <= it <= 40
+
+test "on the screen, each chord stays over its letter through edits elsewhere and resizes" (
+  steps: List<(Elsewhere, Columns)>,
+) {
+  var user = Typist("aa[G]xa [Cmaj7]y[D7]z a\na [Am]w", (40, 100))
+  for (stroke, columns) in steps.first_items(20) {
+    editor = user.app.editor
+    erased =
+      editor.song.cells.get(if stroke is :backspace { editor.cursor - 1 } else { editor.cursor })
+    if stroke is :backspace | :delete and erased is some(:letter(_, some(_))) { continue }
+    user.press(stroke.keys)
+    user.session.resize((columns + 4, 100))
+    expect chords_on_screen(edit user) == [("G", "x"), ("C", "y"), ("D", "z"), ("A", "w")]
+  }
+}
