@@ -22,6 +22,8 @@ pub fn show(edit app: App) {
     match event {
       :key(:char('q'), :ctrl) => ui.quit()
       :key(:char('s'), :ctrl) => app.request = :save
+      // Left alone, this would suspend the program, which isn't what someone who's undoing means.
+      :key(:char('z'), :ctrl) if app.mode is not :writing => app.mode = :writing
       else => return false
     }
 

@@ -97,3 +97,9 @@ test "the main keys fit on one line, and the help has the rest" {
   user.press(escape)
   expect user.app.mode is :writing
 }
+
+test "Ctrl-Z backs out of a prompt or a dialog" {
+  var user = Typist("[G]la")
+  user.press("{ctrl(each('k', 't'))}{ctrl('z')}")
+  expect user.app.mode is :writing and user.lyric() == "[G]la"
+}
