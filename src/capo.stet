@@ -63,6 +63,10 @@ pub fn Shape.behind_capo(self, fret: Fret) -> Shape {
 
 // How many of the chords in `sounds` are played with a shape in `known`, behind a capo on `fret`.
 pub fn known_count(sounds: [Shape], known: [Shape], fret: Fret) -> Size {
+  claim result == sounds.count(sound => known.any(shape => {
+    shape.quality == sound.quality and (shape.root + fret) % 12 == sound.root
+  }))
+
   sounds.count(sound => known.has(sound.behind_capo(fret)))
 }
 

@@ -22,6 +22,9 @@ pub fn Key.parse(name: Str) -> Key? {
 }
 
 pub fn Key.moved(self, semitones: Int) -> Key {
+  claim (result.tonic.pitch() - @tonic.pitch() - semitones) % 12 == 0
+  claim result.is_minor == @is_minor
+
   Key.on(moved_by(@tonic.pitch(), semitones), @is_minor)
 }
 

@@ -78,6 +78,9 @@ pub fn rows_of(cells: [Cell], width: Size) -> List<Row> {
 pub fn starts_line(cells: [Cell], at: Size) -> Bool { at == 0 or cells[at - 1] is :line_end }
 
 fn next_start(cells: [Cell], row: Row) -> Int {
+  // Nothing but a line's end falls between two rows.
+  claim result == row.end() or (result == row.end() + 1 and cells[row.end()] is :line_end)
+
   if cells.get(row.end()) is some(:line_end) { row.end() + 1 } else { row.end() }
 }
 
