@@ -11,3 +11,32 @@
 4. Changing key moves every root and bass note by the same number of semitones, and the sharps or flats suit the new key.
 5. No capo position leaves more chords that I know than the one suggested, and using a capo doesn't change how the song sounds.
 6. The song that I open tomorrow is the one that I left today.
+
+## Other rules
+### Editing
+- A waiting chord goes over the next letter or digit that's typed in front of it, and each word that's typed takes only one.
+- A chord that's pinned at the end of a line waits there, and is printed after the words. That's how to write a line of chords alone.
+- Backspace removes a waiting chord that's just behind the cursor. Delete passes over waiting chords, unless no letter follows on the line.
+- Typing over a selection keeps its chords waiting. Erasing it, cutting it or pasting over it removes them.
+- Pasted chords are the ones that were copied, even if the key has changed since.
+- A tab becomes a space, and other control characters are left out, whether they're pasted or read from the file.
+- Ctrl-Z backs out of a prompt or a dialog. Ctrl-C there saves the song and exits with 130.
+
+### Chords and keys
+- A chord is a root from A to G, with at most one # or b, then a quality made of the usual words and numbers, and perhaps a bass note. Anything else, such as N.C., is refused.
+- Chords stay as they were typed until the key or the capo changes.
+- Transposing never writes E#, B#, Cb or Fb. It leads to F# and not Gb, and to Ebm and not D#m.
+- A note outside the key is spelled by its role, so the key of D has Bb, and the key of F has F#dim and A/C#.
+- With a capo, the chords that are typed, shown and saved are the ones that the hand plays. Shifting the key leaves the capo where it is.
+- The capo advice covers frets 0 to 11. It ignores bass notes, and treats spellings such as A#m and Bbmin as one chord. Until the user changes the list, she's taken to know twelve open chords.
+
+### The sheet
+- A word with two close chords is spread with hyphens. The rest of a wrapped line is indented by two columns.
+- The sheet is 72 columns wide, unless that's changed for this run. A form feed ends each page at 60 lines or fewer, between verses if it can.
+- Writing the sheet replaces any earlier one of that name.
+
+### Files
+- The song is saved within about a second of a change, and on the way out. Opening it changes nothing.
+- If another program has changed the file, it isn't overwritten until Ctrl-S is pressed under the warning. A song that can't be saved at the end is printed on the terminal, and the exit code is 1.
+- Only the directives title, key and capo are read. Other directives, and brackets that don't hold a chord, are kept as words. A file that isn't UTF-8 is refused.
+- If two editors both change the list of known chords, the later one's list is kept.
