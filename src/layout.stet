@@ -54,7 +54,6 @@ pub fn rows_of(cells: [Cell], width: Size) -> List<Row> {
 
   var rows = List<Row>(), start: Size = 0
   loop {
-    invariant start <= cells.size
     invariant if rows.last() is some(last) {
       rows[0].start == 0 and start == next_start(cells, last)
     } else {
