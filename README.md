@@ -33,7 +33,7 @@ If you erase a chord's letter, the chord waits over a `_`, and the next word tha
 The song's file is text in the style of ChordPro, as in `A[G]mazing [G7]grace`. You can also paste such text into the editor.
 
 ## What's proved
-- Typing, erasing, pasting and pinning or removing a chord leave every letter elsewhere under the chord that it had. Typing loses no chord, and nor does erasing a letter.
+- Typing, erasing, pasting and pinning or removing a chord leave every letter elsewhere under the chord that it had. Typing loses no chord, and nor does erasing a letter with Backspace or Delete when nothing is selected.
 - Wrapping gives each letter and its chord one column in one row, and leaves none out. Letters don't overlap, chords have a space between them, and nothing crosses the margin unless it's too wide for a row of its own.
 - Transposing moves every root and bass note by the same number of semitones, and changes no letter and no chord's quality. A note of the new key's scale is never a sharp in a flat key, or a flat in any other.
 - Moving the capo doesn't change the pitch at which any chord sounds. Given the song's chords and yours, no fret leaves more that you know than the one suggested.
