@@ -45,7 +45,7 @@ spec fn is_legible(cells: [Cell], columns: [Size], width: Int) -> Bool {
 }
 
 // Returns at least one row for each line. Every letter and chord is in exactly one of them.
-pub fn rows_of(cells: [Cell], width: Size) -> List<Row> {
+pub fn rows_of(cells: [Cell], width: Int) -> List<Row> {
   claim result.size > 0 and result[0].start == 0 and result[result.size - 1].end() == cells.size
   claim every i in 1..result.size { result[i].start == next_start(cells, result[i - 1]) }
   claim every row in result {
@@ -84,7 +84,7 @@ fn next_start(cells: [Cell], row: Row) -> Int {
 }
 
 // Returns the columns of as many cells as fit in a row. It breaks between words if it can.
-fn fill_row(cells: [Cell], indent: Size, width: Size) -> List<Size> {
+fn fill_row(cells: [Cell], indent: Size, width: Int) -> List<Size> {
   claim is_legible(cells, result, width)
   claim if cells.size > 0 and cells[0] is not :line_end { result.size > 0 }
 
@@ -127,7 +127,7 @@ fn fill_row(cells: [Cell], indent: Size, width: Size) -> List<Size> {
 
 // How many columns into the word that `cells` starts with its first chord is, if it has one within
 // a row's width.
-fn chord_offset(cells: [Cell], width: Size) -> Int? {
+fn chord_offset(cells: [Cell], width: Int) -> Int? {
   var offset = 0
   for cell in cells {
     if cell is :line_end or cell.is_space() or offset > width { break }

@@ -3,7 +3,7 @@ import ./layout
 import ./lyric { Cell }
 import ./song { Song }
 
-pub type Width = Size where it >= 1
+pub type Width = Int where it >= 1
 
 // These fit A4 and Letter paper at a printer's usual 10 characters and 6 lines to the inch.
 pub const usual_width: Width = 72

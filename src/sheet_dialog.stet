@@ -36,5 +36,6 @@ pub fn show(edit app: App) {
 }
 
 fn change_width(edit app: App, change: Int) {
-  if sheet.Width.of(app.sheet_width + change) is some(width) { app.sheet_width = width }
+  wanted = app.sheet_width.checked_add(change) else return
+  if sheet.Width.of(wanted) is some(width) { app.sheet_width = width }
 }
