@@ -59,6 +59,34 @@ pub spec fn only_changes(before: [Cell], after: [Cell], from: Int, to: Int) -> B
     and after[after.size - kept..] == before[to..]
 }
 
+// The words as they read, without their chords.
+pub spec fn words_in(cells: [Cell]) -> [u8] { cells.flat_map(cell => words_of(cell)) }
+
+spec fn words_of(cell: Cell) -> [u8] {
+  match cell {
+    :letter(text, _) => text.bytes
+    :waiting(_) => []
+    :line_end => ['\n']
+  }
+}
+
+// The cell at `at` has the chord, and the letter that it had. A line's end makes way for the chord.
+pub spec fn is_pinned(before: [Cell], after: [Cell], at: Int, chord: Chord) -> Bool {
+  0 <= at <= before.size and match before.get(at) {
+    some(:letter(text, _)) => after == before.with_item_at(at, :letter(text, chord))
+    some(:waiting(_)) => after == before.with_item_at(at, :waiting(chord))
+    some(:line_end) | none => after == before[..at] + [Cell.waiting(chord)] + before[at..]
+  }
+}
+
+// The words are as they were, and so is every chord but those from `from` up to `to`, which are
+// gone.
+pub spec fn is_unpinned(before: [Cell], after: [Cell], from: Int, to: Int) -> Bool {
+  only_changes(before, after, from, to)
+    and words_in(after) == words_in(before)
+    and every cell in after[from..after.size - (before.size - to)] { cell.chord() is none }
+}
+
 // Replaces the cells from `from` up to `to`, chords and all. Every edit of the words ends up here.
 pub fn splice(edit cells: List<Cell>, from: Size, to: Size, added: [Cell]) {
   require from <= to <= cells.size
@@ -72,6 +100,7 @@ pub fn erase(edit cells: List<Cell>, from: Size, to: Size) {
   require from <= to <= cells.size
   claim only_changes(old cells, cells, from, to)
   claim chords_in(cells) == chords_in(old cells)
+  claim words_in(cells) == words_in((old cells)[..from]) + words_in((old cells)[to..])
 
   splice(edit cells, from, to, chords_in(cells[from..to]).map(chord => Cell.waiting(chord)))
 }
@@ -88,6 +117,9 @@ pub fn add_letter(edit cells: List<Cell>, at: Size, text: Str, takes_chord: Bool
     if (old cells).get(at) is some(:waiting(_)) { at + 1 } else { at },
   )
   claim chords_in(cells) == chords_in(old cells)
+  claim words_in(cells) == words_in((old cells)[..at]) + text.bytes + words_in((old cells)[at..])
+  claim (cells[at].chord() is not none)
+    == (takes_chord and (old cells).get(at) is some(:waiting(_)))
 
   if takes_chord and cells.get(at) is some(:waiting(chord)) {
     splice(edit cells, at, at + 1, [:letter(text, chord)])
@@ -96,12 +128,22 @@ pub fn add_letter(edit cells: List<Cell>, at: Size, text: Str, takes_chord: Bool
   }
 }
 
+// A reader would see `char` and the letter before `at` as one character.
+pub fn joins_letter(cells: [Cell], at: Size, char: Char) -> Bool {
+  cells.get(at - 1) is some(:letter(text, _)) and unicode.grapheme_count("{text}{char}") <= 1
+}
+
 // If `char` is an accent or another part of the letter before `at`, adds it to that letter and
 // returns true.
 pub fn extend_letter(edit cells: List<Cell>, at: Size, char: Char) -> Bool {
   require at <= cells.size
+  claim result == joins_letter(old cells, at, char)
+  claim if result {
+    words_in(cells) == words_in((old cells)[..at]) + "{char}".bytes + words_in((old cells)[at..])
+  }
+
   claim if result { only_changes(old cells, cells, at - 1, at) } else { cells == old cells }
-  claim cells.size == (old cells).size
+  claim cells.size == (old cells).size and chords_in(cells) == chords_in(old cells)
   claim every i in 0..cells.size { cells[i].chord() == (old cells)[i].chord() }
 
   some(:letter(text, chord)) = cells.get(at - 1) else return false
@@ -116,12 +158,8 @@ pub fn extend_letter(edit cells: List<Cell>, at: Size, char: Char) -> Bool {
 pub fn pin(edit cells: List<Cell>, at: Size, chord: Chord) {
   require at <= cells.size
   claim cells[at].chord() == chord
-  claim match (old cells).get(at) {
-    some(:letter(text, _)) =>
-      cells[at] is :letter(kept, _) and kept == text and only_changes(old cells, cells, at, at + 1)
-    some(:waiting(_)) => only_changes(old cells, cells, at, at + 1)
-    else => only_changes(old cells, cells, at, at)
-  }
+  claim is_pinned(old cells, cells, at, chord)
+  claim words_in(cells) == words_in(old cells)
 
   match cells.get(at) {
     some(:letter(text, _)) => splice(edit cells, at, at + 1, [:letter(text, chord)])
@@ -133,9 +171,14 @@ pub fn pin(edit cells: List<Cell>, at: Size, chord: Chord) {
 // Removes the chords from `from` up to `to`, and keeps their letters.
 pub fn unpin(edit cells: List<Cell>, from: Size, to: Size) {
   require from <= to <= cells.size
-  claim only_changes(old cells, cells, from, to)
+  claim is_unpinned(old cells, cells, from, to)
 
+  proof words_outlast_chords(cells[from..to])
   splice(edit cells, from, to, cells[from..to].filter_map(cell => cell.without_chord()))
+}
+
+proof fn words_outlast_chords(cells: [Cell]) {
+  claim words_in(cells.filter_map(cell => cell.without_chord())) == words_in(cells)
 }
 
 fn Cell.without_chord(self) -> Cell? {
