@@ -5,9 +5,9 @@ import ./chord { Chord }
 import ./history { Direction, History }
 import ./key { Key }
 import ./layout
-import ./lyric { Cell, chords_in, only_changes }
+import ./lyric { Cell, chords_in, only_changes, words_in }
 import ./motion { Motion }
-import ./song { Song }
+import ./song { Song, same_details }
 
 // Edits of one kind in a row are undone together.
 type Run = typing | erasing
@@ -98,6 +98,20 @@ pub fn Editor.type_char(edit self, char: Char) {
     if was.get(end) is some(:waiting(_)) { end + 1 } else { end },
   )
   claim if start > 0 { @song.cells[start - 1].chord() == was[start - 1].chord() }
+  claim same_details(@song, old @song)
+  claim if char.is_unsafe_to_print() or char == '\u{feff}' {
+    @song == old @song
+  } else {
+    words_in(@song.cells) == words_in(was[..start]) + "{char}".bytes + words_in(was[end..])
+      and if lyric.joins_letter(was, start, char) {
+        @selection() == (start, start)
+      } else {
+        @song.cells[..start] == was[..start]
+          and @song.cells[start] is :letter(typed, _)
+          and typed == "{char}"
+          and @selection() == (start + 1, start + 1)
+      }
+  }
 
   if not lyric.is_printable(char) { return }
   @begin_edit(:typing)
@@ -122,6 +136,8 @@ pub fn Editor.insert(edit self, cells: [Cell]) {
   spec start = old @selection().0
   spec end = old @selection().1
   claim @song.cells == (old @song.cells)[..start] + cells + (old @song.cells)[end..]
+  claim same_details(@song, old @song)
+  claim @selection() == (start + cells.size, start + cells.size)
 
   @begin_edit()
   (from, to) = @selection()
@@ -132,16 +148,16 @@ pub fn Editor.insert(edit self, cells: [Cell]) {
 // An erased letter's chord waits after the cursor, so holding Backspace down loses no chord.
 pub fn Editor.backspace(edit self) {
   require @selection().1 <= @song.cells.size
+  spec was = old @song.cells
   spec start = old @selection().0
   spec end = old @selection().1
-  claim only_changes(
-    old @song.cells,
-    @song.cells,
-    if start == end { max(start - 1, 0) } else { start },
-    end,
-  )
-  claim if start == end and (old @song.cells).get(start - 1) is not some(:waiting(_)) {
-    chords_in(@song.cells) == chords_in(old @song.cells)
+  spec first = if start == end { max(start - 1, 0) } else { start }
+  claim only_changes(was, @song.cells, first, end) and same_details(@song, old @song)
+  claim words_in(@song.cells) == words_in(was[..first]) + words_in(was[end..])
+  claim if start == end and was.get(start - 1) is not some(:waiting(_)) {
+    chords_in(@song.cells) == chords_in(was)
+  } else {
+    @song.cells == was[..first] + was[end..]
   }
 
   if @has_selection() { return @insert([]) }
@@ -167,7 +183,13 @@ pub fn Editor.delete(edit self) {
   )
   claim if start == end and was.get(start + next_letter) is some(:letter(_, _)) {
     chords_in(@song.cells) == chords_in(was)
+      and words_in(@song.cells)
+        == words_in(was[..start + next_letter]) + words_in(was[start + next_letter + 1..])
+  } else {
+    @song.cells == was[..start] + was[if start == end { min(start + 1, was.size) } else { end }..]
   }
+
+  claim same_details(@song, old @song)
 
   if @has_selection() { return @insert([]) }
   rest = @song.cells[@cursor..]

@@ -22,6 +22,13 @@ test "typing and joining lines leave chords over their letters" {
   expect editor.shown() == "how very \n|[G]sweet"
 }
 
+// The claims leave it to the unicode library to say which characters join a letter.
+test "a letter is typed beside a chord's letter, an accent onto it, and a control character not at all" {
+  var editor = editing("[G]e|")
+  editor.type_text("\u{301}\x1b\u{feff}\n歌a")
+  expect editor.shown() == "[G]e\u{301}歌a|" and editor.song.cells.size == 3
+}
+
 test "a word that's erased and retyped keeps its chord, whichever key erased it" {
   var backward = editing("the [G]sound| of"), forward = editing("the |[G]sound of")
   for _ in 0..5 {

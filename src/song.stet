@@ -14,6 +14,10 @@ pub data Song {
   cells: List<Cell> = [],
 }
 
+pub spec fn same_details(a: Song, b: Song) -> Bool {
+  a.title == b.title and a.stated_key == b.stated_key and a.capo == b.capo
+}
+
 // Makes `text` fit to be a title, which is one line with no spaces around it.
 pub fn tidy_title(text: Str) -> Text {
   var title = ""
