@@ -2,6 +2,7 @@
 import ./capo { Fret }
 import ./chord { Chord }
 import ./editor { Editor }
+import ./lyric { is_pinned }
 import ./sheet
 import ./song { Song }
 
@@ -52,6 +53,12 @@ pub fn App.new(take song: Song) -> App { App { editor: Editor.new(song) } }
 
 // Pins the chord called `name` at the cursor. If there's no such chord, the user can mend the name.
 pub fn App.pin_named(edit self, name: Str) {
+  claim if not name.is_blank() and Chord.parse(name.trim()) is some(chord) {
+    is_pinned(old @editor.song.cells, @editor.song.cells, old @editor.cursor, chord)
+  } else {
+    @editor.song == old @editor.song
+  }
+
   if name.is_blank() {
     @mode = :writing
   } else if Chord.parse(name.trim()) is some(chord) {

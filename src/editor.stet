@@ -5,7 +5,7 @@ import ./chord { Chord }
 import ./history { Direction, History }
 import ./key { Key }
 import ./layout
-import ./lyric { Cell, chords_in, only_changes, words_in }
+import ./lyric { Cell, chords_in, is_pinned, is_unpinned, only_changes, words_in }
 import ./motion { Motion }
 import ./song { Song, same_details }
 
@@ -53,6 +53,9 @@ pub fn Editor.travel(edit self, direction: Direction) -> Bool {
 
 // The selected cells are those from the first position up to the second, so there may be none.
 pub fn Editor.selection(self) -> (Size, Size) {
+  claim result.0 <= result.1 and (result.0 == @cursor or result.1 == @cursor)
+  claim (result.0 < result.1) == @has_selection()
+
   other = @anchor else @cursor
   (min(other, @cursor), max(other, @cursor))
 }
@@ -61,6 +64,8 @@ pub fn Editor.has_selection(self) -> Bool { @anchor is some(other) and other != 
 
 pub fn Editor.move_to(edit self, at: Size, selects: Bool) {
   require at <= @song.cells.size
+  claim @song == old @song and @cursor == at
+  claim if not selects { not @has_selection() }
 
   anchor = @anchor else @cursor
   @place_cursor(at)
@@ -68,11 +73,15 @@ pub fn Editor.move_to(edit self, at: Size, selects: Bool) {
 }
 
 pub fn Editor.move(edit self, motion: Motion, selects: Bool = false) {
+  claim @song == old @song
+
   @move_to(motion.from(@song.cells, @cursor), selects)
 }
 
 // Moves down by `count` rows, or up if it's negative, in a lyric that's wrapped at `width`.
 pub fn Editor.move_by_rows(edit self, count: Int, width: Size, selects: Bool = false) {
+  claim @song == old @song
+
   rows = layout.rows_of(@song.cells, width)
   from = layout.row_holding(rows, @cursor)
   column = @goal_column else rows[from].column_of(@song.cells, @cursor)
@@ -214,6 +223,9 @@ fn erase_cell(edit cells: List<Cell>, at: Size) {
 pub fn Editor.chord_at_cursor(self) -> Chord? { (try @song.cells.get(@cursor)).chord() }
 
 pub fn Editor.pin(edit self, chord: Chord) {
+  claim is_pinned(old @song.cells, @song.cells, old @cursor, chord)
+  claim same_details(@song, old @song) and @chord_at_cursor() == chord
+
   @begin_edit()
   lyric.pin(edit @song.cells, @cursor, chord)
   @place_cursor(@cursor)
@@ -221,6 +233,17 @@ pub fn Editor.pin(edit self, chord: Chord) {
 
 // Removes the chords in the selection, or else the one at the cursor.
 pub fn Editor.unpin(edit self) {
+  spec was = old @song.cells
+  spec start = old @selection().0
+  spec end = old @selection().1
+  claim if start == end and start >= was.size {
+    @song.cells == was
+  } else {
+    is_unpinned(was, @song.cells, start, max(end, start + 1))
+  }
+
+  claim same_details(@song, old @song)
+
   if not @has_selection() and @chord_at_cursor() is none { return }
   (from, to) = if @has_selection() { @selection() } else { (@cursor, @cursor + 1) }
   @begin_edit()
@@ -230,12 +253,33 @@ pub fn Editor.unpin(edit self) {
 
 // Copying and cutting take the selection, or else the cursor's whole line.
 fn Editor.copied_range(self) -> (Size, Size) {
+  claim if @has_selection() {
+    result == @selection()
+  } else {
+    is_line_at(@song.cells, result.0, result.1, @cursor)
+  }
+
   if @has_selection() { return @selection() }
   end = lyric.line_end(@song.cells, @cursor)
   (lyric.line_start(@song.cells, @cursor), min(end + 1, @song.cells.size))
 }
 
+// The cells from `from` up to `to` are the line that holds the position `at`, with its end.
+spec fn is_line_at(cells: [Cell], from: Int, to: Int, at: Int) -> Bool {
+  0 <= from <= at <= to <= cells.size
+    and (from == 0 or cells[from - 1] is :line_end)
+    and (to == cells.size or (at < to and cells[to - 1] is :line_end))
+    and every i in from..to {
+      if cells[i] is :line_end { i == to - 1 and i >= at }
+    }
+}
+
 pub fn Editor.copy_cells(edit self) {
+  spec copied = (old @song.cells)[old @copied_range().0..old @copied_range().1]
+  claim @song == old @song and @selection() == old @selection()
+  claim @clipboard.value == copied
+    or (not @has_selection() and @clipboard.value == copied + [:line_end])
+
   (from, to) = @copied_range()
   var cells = copy @song.cells[from..to]
   if not @has_selection() and cells.last() is not some(:line_end) { cells.push(:line_end) }
@@ -243,6 +287,12 @@ pub fn Editor.copy_cells(edit self) {
 }
 
 pub fn Editor.cut(edit self) {
+  spec was = old @song.cells
+  spec start = old @copied_range().0
+  spec end = old @copied_range().1
+  claim @song.cells == was[..start] + was[end..] and same_details(@song, old @song)
+  claim was[start..end].is_prefix_of(@clipboard.value)
+
   @copy_cells()
   (from, to) = @copied_range()
   @begin_edit()
@@ -251,6 +301,16 @@ pub fn Editor.cut(edit self) {
 }
 
 pub fn Editor.paste(edit self) {
+  spec was = old @song.cells
+  claim @song.cells
+    == if @clipboard.is_empty() {
+      was
+    } else {
+      was[..old @selection().0] + @clipboard.value + was[old @selection().1..]
+    }
+
+  claim same_details(@song, old @song) and @clipboard.value == old @clipboard.value
+
   if not @clipboard.is_empty() { @insert(copy @clipboard.value) }
 }
 
@@ -265,6 +325,8 @@ pub fn Editor.set_capo(edit self, fret: Fret) {
 }
 
 pub fn Editor.set_details(edit self, title: Str, stated_key: Key?) {
+  claim @song == Song { ..old @song, title, stated_key }
+
   @begin_edit()
   @song.title = title
   @song.stated_key = stated_key
