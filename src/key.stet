@@ -7,9 +7,19 @@ pub data Key { tonic: Note, is_minor: Bool = false }
 // The key on this pitch, under its usual name. The major keys run from Db to F# around the circle
 // of fifths, and the minor keys from Ebm to G#m.
 pub fn Key.on(pitch: Pitch, is_minor: Bool) -> Key {
-  claim result.tonic.pitch() == pitch and result.is_minor == is_minor
+  claim result.tonic.pitch() == pitch and result.is_minor == is_minor and has_usual_name(result)
 
   Key { tonic: spell(pitch, last_sharp: if is_minor { 8 } else { 6 }), is_minor }
+}
+
+// The keys on black notes are Db, Eb, F#, Ab and Bb, and C#m, Ebm, F#m, G#m and Bbm.
+spec fn has_usual_name(key: Key) -> Bool {
+  key.tonic.accidental == match key.tonic.pitch() {
+    1 | 8 => if key.is_minor { :sharp } else { :flat }
+    3 | 10 => :flat
+    6 => :sharp
+    else => :plain
+  }
 }
 
 pub fn Key.name(self) -> Text {
@@ -23,7 +33,7 @@ pub fn Key.parse(name: Str) -> Key? {
 
 pub fn Key.moved(self, semitones: Int) -> Key {
   claim (result.tonic.pitch() - @tonic.pitch() - semitones) % 12 == 0
-  claim result.is_minor == @is_minor
+  claim result.is_minor == @is_minor and has_usual_name(result)
 
   Key.on(moved_by(@tonic.pitch(), semitones), @is_minor)
 }
@@ -104,21 +114,36 @@ fn spell_bass(pitch: Pitch, root: Note, key: Key) -> Note {
 // The key that fits these chords best, or none if there are no chords.
 pub fn guess(chords: [Chord]) -> Key? {
   claim (result is none) == chords.is_empty()
+  claim if result is some(key) {
+    has_usual_name(key) or any chord in chords { chord.root == key.tonic }
+  }
 
-  (first, last) = (try chords.first(), try chords.last())
-  triads = Set.of(chords.map(chord => (chord.root.pitch(), chord.triad()))).keys()
-
-  // Counting up from the first chord settles a tie the same way in whatever key the song is.
-  keys = List.filled_by(24, i => Key.on(moved_by(first.root.pitch(), i / 2), i % 2 == 1))
-  best = keys.max_by(key => {
-    2 * triads.count(((root, triad)) => key.has_triad(root, triad))
-      + (if key.is_home(first) { 3 } else { 0 })
-      + if key.is_home(last) { 2 } else { 0 }
-  }) else panic("there are 24 keys")
+  first = try chords.first()
+  best = best_fit(outline_of(chords, first.root.pitch())).moved(first.root.pitch())
 
   // A song that's written in Gb isn't said to be in F#.
-  home = chords.first_where(chord => best.is_home(chord)) else return best
+  home =
+    chords.first_where(chord => best.is_home(chord.root.pitch(), chord.triad())) else return best
   Key { ..best, tonic: home.root }
+}
+
+// Each chord's triad, with its root counted up from `start`. A song has the same outline in every
+// key, so even a tie between two keys is settled the same way.
+fn outline_of(chords: [Chord], start: Pitch) -> List<(Pitch, Triad)> {
+  chords.map(chord => (moved_by(chord.root.pitch(), -start), chord.triad()))
+}
+
+fn best_fit(outline: [(Pitch, Triad)]) -> Key {
+  require not outline.is_empty()
+
+  (first, last) = (outline[0], outline[outline.size - 1])
+  triads = Set.of(outline).keys()
+  keys = List.filled_by(24, i => Key.on(i / 2, i % 2 == 1))
+  keys.max_by(key => {
+    2 * triads.count(((root, triad)) => key.has_triad(root, triad))
+      + (if key.is_home(first.0, first.1) { 3 } else { 0 })
+      + if key.is_home(last.0, last.1) { 2 } else { 0 }
+  }) else panic("there are 24 keys")
 }
 
 fn Key.has_triad(self, root: Pitch, triad: Triad) -> Bool {
@@ -127,6 +152,38 @@ fn Key.has_triad(self, root: Pitch, triad: Triad) -> Bool {
   triad == usual or triad is :no_third or (is_dominant and triad is :major)
 }
 
-fn Key.is_home(self, chord: Chord) -> Bool {
-  chord.root.pitch() == @tonic.pitch() and @has_triad(chord.root.pitch(), chord.triad())
+fn Key.is_home(self, root: Pitch, triad: Triad) -> Bool {
+  root == @tonic.pitch() and @has_triad(root, triad)
+}
+
+// Chords that have been moved, and written for their new key, are found to be in that key.
+pub proof fn guess_follows(before: [Chord], after: [Chord], semitones: Int, from: Key) {
+  require guess(before) == from and after.size == before.size
+  require every i in 0..before.size {
+    is_moved(before[i], after[i], semitones) and chord_suits(after[i], from.moved(semitones))
+  }
+
+  claim guess(after) == from.moved(semitones)
+
+  prove outline_of(after, after[0].root.pitch()) == outline_of(before, before[0].root.pitch())
+
+  spec target = from.moved(semitones)
+  spec fit = best_fit(outline_of(before, before[0].root.pitch()))
+  prove from.is_minor == fit.is_minor
+    and (from.tonic.pitch() - fit.tonic.pitch() - before[0].root.pitch()) % 12 == 0
+  prove guess(after) is not none
+  if guess(after) is some(found) {
+    prove found.is_minor == fit.is_minor
+      and (found.tonic.pitch() - fit.tonic.pitch() - after[0].root.pitch()) % 12 == 0
+    prove (after[0].root.pitch() - before[0].root.pitch() - semitones) % 12 == 0
+    prove found.is_minor == target.is_minor and found.tonic.pitch() == target.tonic.pitch()
+    prove has_usual_name(found) or suits(found.tonic, target)
+    has_one_name(found, target)
+  }
+}
+
+proof fn has_one_name(key: Key, usual: Key) {
+  require has_usual_name(usual) and (has_usual_name(key) or suits(key.tonic, usual))
+  require key.is_minor == usual.is_minor and key.tonic.pitch() == usual.tonic.pitch()
+  claim key == usual
 }
