@@ -7,7 +7,7 @@ import ./key { Key }
 import ./layout
 import ./lyric { Cell, chords_in, is_pinned, is_unpinned, only_changes, words_in }
 import ./motion { Motion }
-import ./song { Song, same_details }
+import ./song { Song, is_in_new_key, is_transposed, same_details }
 
 // Edits of one kind in a row are undone together.
 type Run = typing | erasing
@@ -315,11 +315,25 @@ pub fn Editor.paste(edit self) {
 }
 
 pub fn Editor.transpose(edit self, semitones: Int) {
+  claim is_transposed(old @song, @song, semitones) and @song.capo == old @song.capo
+  claim if @song.key() returns now {
+    is_in_new_key(@song.cells, (old @song).key(), now, semitones)
+  }
+
+  claim @selection() == old @selection()
+
   @begin_edit()
   @song = @song.transposed(semitones)
 }
 
 pub fn Editor.set_capo(edit self, fret: Fret) {
+  claim is_transposed(old @song, @song, old @song.capo - fret) and @song.capo == fret
+  claim if @song.key() returns now {
+    is_in_new_key(@song.cells, (old @song).key(), now, old @song.capo - fret)
+  }
+
+  claim @selection() == old @selection()
+
   @begin_edit()
   @song = @song.with_capo(fret)
 }

@@ -29,15 +29,34 @@ pub fn tidy_title(text: Str) -> Text {
 }
 
 // The key that the chords are written in. It's none if there's nothing to go by.
-pub fn Song.key(self) -> Key? { @stated_key else key.guess(chords_in(@cells)) }
+pub fn Song.key(self) -> Key? {
+  claim if @stated_key is some(stated) { result == stated }
+
+  @stated_key else key.guess(chords_in(@cells))
+}
 
 // The key that the singers hear.
 pub fn Song.sounding_key(self) -> Key? {
+  claim match (@key(), result) {
+    (some(played), some(heard)) => heard.is_minor == played.is_minor
+      and heard.tonic.pitch() == (played.tonic.pitch() + @capo) % 12
+    (none, none) => true
+    else => false
+  }
+
   if @capo == 0 { @key() } else { (try @key()).moved(@capo) }
 }
 
 // Such as "Key of Bb, capo 3 (play in G)". It's empty if there's no key and no capo.
 pub fn Song.key_line(self) -> Text {
+  claim if @key() is some(played) and @sounding_key() is some(heard) {
+    if @capo == 0 {
+      result == "Key of {played.name()}"
+    } else {
+      result == "Key of {heard.name()}, capo {@capo} (play in {played.name()})"
+    }
+  }
+
   (some(heard), some(played)) = (@sounding_key(), @key()) else {
     return if @capo == 0 { "" } else { "Capo {@capo}" }
   }
@@ -70,27 +89,66 @@ spec fn are_moved(before: [Cell], after: [Cell], semitones: Int) -> Bool {
   }
 }
 
-// A shift of whole octaves leaves the chords as they were typed.
-pub fn Song.transposed(self, semitones: Int) -> Song {
-  claim are_moved(@cells, result.cells, semitones) and result.capo == @capo
-  claim if semitones % 12 != 0 and @key() is some(from) {
-    every cell in result.cells {
-      if cell.chord() is some(chord) { chord_suits(chord, from.moved(semitones)) }
-    }
+spec fn all_suit(cells: [Cell], key: Key) -> Bool {
+  every cell in cells {
+    if cell.chord() is some(chord) { chord_suits(chord, key) }
   }
+}
+
+// A shift of whole octaves leaves the chords as they were typed.
+pub spec fn is_transposed(before: Song, after: Song, semitones: Int) -> Bool {
+  are_moved(before.cells, after.cells, semitones)
+    and after.title == before.title
+    and (after.stated_key is none) == (before.stated_key is none)
+    and if semitones % 12 == 0 {
+      after.cells == before.cells and after.stated_key == before.stated_key
+    }
+}
+
+// The key `now` is that much higher than the key `was`, and these cells' chords are spelled for it.
+pub spec fn is_in_new_key(cells: [Cell], was: Key?, now: Key?, semitones: Int) -> Bool {
+  if semitones % 12 != 0 and was is some(from) {
+    now is some(to) and to == from.moved(semitones) and all_suit(cells, to)
+  } else {
+    now == was
+  }
+}
+
+pub fn Song.transposed(self, semitones: Int) -> Song {
+  claim is_transposed(self, result, semitones) and result.capo == @capo
+  claim if result.key() returns now { is_in_new_key(result.cells, @key(), now, semitones) }
 
   if semitones % 12 == 0 { return self }
-  target = (@key() else return self).moved(semitones)
-  Song {
-    ..self,
-    stated_key: if @stated_key is none { none } else { target },
-    cells: @cells.map(cell => transpose_cell(cell, semitones, target)),
+  from = @key() else return self
+  target = from.moved(semitones)
+  cells = @cells.map(cell => transpose_cell(cell, semitones, target))
+  proof chords_follow(@cells, cells, semitones, target)
+  proof if @stated_key is none {
+    key.guess_follows(chords_in(@cells), chords_in(cells), semitones, from)
+  }
+
+  Song { ..self, stated_key: if @stated_key is none { none } else { target }, cells }
+}
+
+proof fn chords_follow(before: [Cell], after: [Cell], semitones: Int, key: Key) {
+  require are_moved(before, after, semitones) and all_suit(after, key)
+
+  spec was = before.filter_map(cell => cell.chord())
+  spec now = after.filter_map(cell => cell.chord())
+  claim now.size == was.size
+  claim every i in 0..was.size {
+    is_moved(was[i], now[i], semitones) and chord_suits(now[i], key)
+  }
+
+  if before.size > 0 {
+    chords_follow(before[..before.size - 1], after[..after.size - 1], semitones, key)
   }
 }
 
 // Moves the capo, and rewrites the chords so that the song sounds the same.
 pub fn Song.with_capo(self, fret: Fret) -> Song {
-  claim result.capo == fret and are_moved(@cells, result.cells, @capo - fret)
+  claim result.capo == fret and is_transposed(self, result, @capo - fret)
+  claim if result.key() returns now { is_in_new_key(result.cells, @key(), now, @capo - fret) }
   claim every i in 0..@cells.size {
     if @cells[i].chord() is some(was) {
       result.cells[i].chord() is some(now)
