@@ -26,7 +26,7 @@
 - A chord is a root from A to G, with at most one # or b, then a quality made of the usual words and numbers, and perhaps a bass note. Anything else, such as N.C., is refused.
 - Chords stay as they were typed until the key or the capo changes.
 - Transposing never writes E#, B#, Cb or Fb. It leads to F# and not Gb, and to Ebm and not D#m.
-- A note outside the key is spelled by its role, so the key of D has Bb, and the key of F has F#dim and A/C#.
+- A note outside the key is spelled by its role, so the key of D has Bb, and the key of F has F#dim and A/C#. A chord's own fifth in the bass is written as a fifth, as in Adim/Eb and C+/G#.
 - With a capo, the chords that are typed, shown and saved are the ones that the hand plays. Shifting the key leaves the capo where it is.
 - The capo advice covers frets 0 to 11. It ignores bass notes, and treats spellings such as A#m and Bbmin as one chord. Until the user changes the list, she's taken to know twelve open chords.
 

@@ -1,5 +1,5 @@
 // Chord names, such as G, F#m7 and D/F#.
-import ./note { Note, read_note }
+import ./note { Accidental, Note, read_note }
 
 // What follows the root, such as "m7" or "sus4". It's kept as it was typed.
 pub type Quality = Text where is_quality(it)
@@ -55,4 +55,11 @@ pub fn Chord.triad(self) -> Triad {
   }
 
   if @quality == "5" or @quality.contains("sus") { :no_third } else { :major }
+}
+
+// Whether the chord's fifth is lowered, as in Cdim and C7b5, or raised, as in Caug and C7#5.
+pub fn Chord.fifth(self) -> Accidental {
+  if @triad() is :diminished or @quality.contains("b5") { return :flat }
+  is_raised = @quality.starts_with("+") or @quality.contains("aug") or @quality.contains("#5")
+  if is_raised { :sharp } else { :plain }
 }

@@ -1,6 +1,6 @@
 // Keys: which one a song is in, and how notes are written in it.
 import ./chord { Chord, Triad }
-import ./note { Note, Pitch, moved_by, spell }
+import ./note { Accidental, Note, Pitch, moved_by, spell }
 
 pub data Key { tonic: Note, is_minor: Bool = false }
 
@@ -56,16 +56,16 @@ table triad_on(degree: Pitch) -> Triad? {
   else        => none
 }
 
+spec fn semitones_between(low: Note, high: Note) -> Int { (high.pitch() - low.pitch() + 12) % 12 }
+
+spec fn is_in_scale(note: Note, key: Key) -> Bool {
+  step = semitones_between(key.tonic, note)
+  if key.is_minor { step is 0 | 2 | 3 | 5 | 7 | 8 | 10 } else { step is 0 | 2 | 4 | 5 | 7 | 9 | 11 }
+}
+
 // A note of the key's scale is never a sharp in a flat key, or a flat in any other, and a white key
 // is never written as E#, B#, Fb or Cb. This is worded from theory, and not from `signature`.
 pub spec fn suits(note: Note, key: Key) -> Bool {
-  step = (note.pitch() - key.tonic.pitch() + 12) % 12
-  is_in_scale = if key.is_minor {
-    step is 0 | 2 | 3 | 5 | 7 | 8 | 10
-  } else {
-    step is 0 | 2 | 4 | 5 | 7 | 9 | 11
-  }
-
   has_flats = match key.tonic.accidental {
     :flat => true
     :sharp => false
@@ -73,7 +73,7 @@ pub spec fn suits(note: Note, key: Key) -> Bool {
   }
 
   (note.accidental is :plain) == (note.pitch() is 0 | 2 | 4 | 5 | 7 | 9 | 11)
-    and if is_in_scale {
+    and if is_in_scale(note, key) {
       note.accidental != if has_flats { :sharp } else { :flat }
     }
 }
@@ -89,8 +89,43 @@ pub spec fn is_moved(before: Chord, after: Chord, semitones: Int) -> Bool {
     }
 }
 
+// A black key outside the scale, which `suits` leaves free to be a sharp or a flat.
+spec fn is_chromatic(note: Note, key: Key) -> Bool {
+  note.accidental is not :plain and not is_in_scale(note, key)
+}
+
+// In C or Am, such a root is F# or Bb. The other three are C#, D# and G# under a minor or a
+// diminished chord, and Db, Eb and Ab under any other. Every key follows that pattern.
+spec fn root_fits_role(chord: Chord, key: Key) -> Bool {
+  step = (semitones_between(key.tonic, chord.root) + if key.is_minor { 9 } else { 0 }) % 12
+  is_raised = step == 6 or (step != 10 and chord.triad() is :minor | :diminished)
+  (chord.root.accidental is :sharp) == is_raised
+}
+
+// Such a bass note has the letter of its interval above the root, so a third is two letters up.
+spec fn bass_fits_role(bass: Note, chord: Chord) -> Bool {
+  interval = (Int(bass.natural) - Int(chord.root.natural) + 7) % 7 + 1
+  interval == match semitones_between(chord.root, bass) {
+    0 => 1
+    1 | 2 => 2
+    3 | 4 => 3
+    5 => 4
+    6 => if chord.fifth() is :flat { 5 } else { 4 }
+    7 => 5
+    8 => if chord.fifth() is :sharp { 5 } else { 6 }
+    9 => 6
+    else => 7
+  }
+}
+
+// Roles are only given for the keys that a song can be shifted into.
 pub spec fn chord_suits(chord: Chord, key: Key) -> Bool {
-  suits(chord.root, key) and if chord.bass is some(bass) { suits(bass, key) }
+  suits(chord.root, key)
+    and (if has_usual_name(key) and is_chromatic(chord.root, key) { root_fits_role(chord, key) })
+    and if chord.bass is some(bass) {
+      suits(bass, key)
+        and if has_usual_name(key) and is_chromatic(bass, key) { bass_fits_role(bass, chord) }
+    }
 }
 
 // Moves a chord by some semitones, and writes it for `key`, the key that it arrives in.
@@ -101,14 +136,26 @@ pub fn transpose(chord: Chord, semitones: Int, key: Key) -> Chord {
   // minor or diminished one usually leads upward, as G#dim does.
   lean = if chord.triad() is :minor | :diminished { 9 } else { 6 }
   root = spell(moved_by(chord.root.pitch(), semitones), last_sharp: key.signature() + lean)
-  bass = chord.bass.map(note => spell_bass(moved_by(note.pitch(), semitones), root, key))
+  bass =
+    chord.bass.map(note => spell_bass(moved_by(note.pitch(), semitones), root, chord.fifth(), key))
   Chord { root, quality: chord.quality, bass }
 }
 
 // A bass note that's outside the scale follows its own chord, so that F has A/C# and not A/Db.
-fn spell_bass(pitch: Pitch, root: Note, key: Key) -> Note {
-  center = if triad_on(key.degree(pitch)) is none { root.fifths() } else { key.signature() }
-  spell(pitch, last_sharp: center + 6)
+fn spell_bass(pitch: Pitch, root: Note, fifth: Accidental, key: Key) -> Note {
+  if triad_on(key.degree(pitch)) is not none {
+    return spell(pitch, last_sharp: key.signature() + 6)
+  }
+
+  spell(pitch, last_sharp: root.fifths() + bass_lean(moved_by(pitch, -root.pitch()), fifth))
+}
+
+// How far past its root in the line of fifths a bass note may be. A chord's own fifth is written as
+// a fifth, as in Adim/Eb and C+/G#.
+table bass_lean(interval: Pitch, fifth: Accidental) -> Int {
+  6 | :flat  => 5
+  8 | :sharp => 8
+  _ | _      => 6
 }
 
 // The key that fits these chords best, or none if there are no chords.
@@ -160,12 +207,12 @@ fn Key.is_home(self, root: Pitch, triad: Triad) -> Bool {
 pub proof fn guess_follows(before: [Chord], after: [Chord], semitones: Int, from: Key) {
   require guess(before) == from and after.size == before.size
   require every i in 0..before.size {
-    is_moved(before[i], after[i], semitones) and chord_suits(after[i], from.moved(semitones))
+    is_moved(before[i], after[i], semitones) and suits(after[i].root, from.moved(semitones))
   }
 
   claim guess(after) == from.moved(semitones)
 
-  prove outline_of(after, after[0].root.pitch()) == outline_of(before, before[0].root.pitch())
+  same_outline(before, after, semitones)
 
   spec target = from.moved(semitones)
   spec fit = best_fit(outline_of(before, before[0].root.pitch()))
@@ -179,6 +226,19 @@ pub proof fn guess_follows(before: [Chord], after: [Chord], semitones: Int, from
     prove found.is_minor == target.is_minor and found.tonic.pitch() == target.tonic.pitch()
     prove has_usual_name(found) or suits(found.tonic, target)
     has_one_name(found, target)
+  }
+}
+
+proof fn same_outline(before: [Chord], after: [Chord], semitones: Int) {
+  require after.size == before.size > 0
+  require every i in 0..before.size { is_moved(before[i], after[i], semitones) }
+
+  spec was = before[0].root.pitch()
+  spec now = after[0].root.pitch()
+  claim outline_of(after, now) == outline_of(before, was)
+
+  prove every i in 0..before.size {
+    moved_by(after[i].root.pitch(), -now) == moved_by(before[i].root.pitch(), -was)
   }
 }
 

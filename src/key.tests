@@ -42,6 +42,39 @@ test "notes from outside the key are written as a musician would" {
   expect moved("Am Am/G# Am/G E7 Am", -2) == "Gm Gm/F# Gm/F D7 Gm"
 }
 
+// Writes each chord for a key, at the pitch that it has.
+fn spelled_in(key_name: Str, names: Str) -> Text {
+  key = Key.parse(key_name) else panic("it's a key")
+  chords_named(names).map(chord => transpose(chord, 0, key).name()).join(" ")
+}
+
+test "each black key is written for its place in the key, under a major chord and a minor one" {
+  cases: List<(Str, Str, Str)> = [
+    ("Ab Fm", "Db Eb Gb Ab Bb", "Dbm Ebm Gbm Abm Bbm"),
+    ("Eb Cm", "Db Eb Gb Ab Bb", "Dbm Ebm F#m Abm Bbm"),
+    ("Bb Gm", "Db Eb Gb Ab Bb", "C#m Ebm F#m Abm Bbm"),
+    ("F Dm", "Db Eb Gb Ab Bb", "C#m Ebm F#m G#m Bbm"),
+    ("C Am", "Db Eb F# Ab Bb", "C#m D#m F#m G#m Bbm"),
+    ("G Em", "C# Eb F# Ab Bb", "C#m D#m F#m G#m A#m"),
+    ("D Bm", "C# Eb F# G# Bb", "C#m D#m F#m G#m A#m"),
+    ("A F#m", "C# D# F# G# Bb", "C#m D#m F#m G#m A#m"),
+    ("E C#m", "C# D# F# G# A#", "C#m D#m F#m G#m A#m"),
+  ]
+
+  for (keys, majors, minors) in cases {
+    for key in keys.words() {
+      expect (key, spelled_in(key, "C# D# F# G# A#")) == (key, majors)
+      expect (key, spelled_in(key, "Dbm Ebm Gbm Abm Bbm")) == (key, minors)
+    }
+  }
+}
+
+test "a chord's own third or fifth in the bass is written as that" {
+  expect spelled_in("C", "A/Db Cm/D# B/Eb Fm/G# Bm/Gb") == "A/C# Cm/Eb B/D# Fm/Ab Bm/F#"
+  expect spelled_in("C", "Adim/D# Dm7b5/G# C7b5/F#") == "Adim/Eb Dm7b5/Ab C7b5/Gb"
+  expect spelled_in("C", "C+/Ab Faug/Db G7#5/Eb") == "C+/G# Faug/C# G7#5/D#"
+}
+
 test "a white key is written plainly, even in F# and Ebm" {
   expect moved("G D/F# G", -1) == "F# C#/F F#" and moved("Em C Em", -1) == "Ebm B Ebm"
 }
