@@ -28,7 +28,7 @@
 - Transposing never writes E#, B#, Cb or Fb. It leads to F# and not Gb, and to Ebm and not D#m.
 - A note outside the key is spelled by its role, so the key of D has Bb, and the key of F has F#dim and A/C#. A chord's own fifth in the bass is written as a fifth, as in Adim/Eb and C+/G#.
 - With a capo, the chords that are typed, shown and saved are the ones that the hand plays. Shifting the key leaves the capo where it is.
-- The capo advice covers frets 0 to 11. It ignores bass notes, and treats spellings such as A#m and Bbmin as one chord. Until the user changes the list, she's taken to know twelve open chords.
+- The capo advice covers frets 0 to 11. It ignores bass notes, and treats spellings such as A#m6 and Bbmin6, or Cmaj9 and CΔ9, as one chord. Until the user changes the list, she's taken to know twelve open chords.
 
 ### The sheet
 - A word with two close chords is spread with hyphens. The rest of a wrapped line is indented by two columns.

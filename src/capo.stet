@@ -9,25 +9,39 @@ pub type Fret = Int where 0 <= it < 12
 // player who knows D can play it for D/F#.
 pub data Shape { root: Pitch, quality: Text }
 
-table usual_quality(quality: Str) -> Str {
-  "maj" or "Maj" or "M"         => ""
-  "min" or "-"                  => "m"
-  "min7" or "-7"                => "m7"
-  "M7" or "Maj7" or "Δ" or "Δ7" => "maj7"
-  "°"                           => "dim"
-  "°7"                          => "dim7"
-  "ø" or "ø7" or "min7b5"       => "m7b5"
-  "+"                           => "aug"
-  "sus"                         => "sus4"
-  "7sus"                        => "7sus4"
-  else                          => quality
+// The usual word for each other way to write one. They're replaced in this order.
+const synonyms: List<(Text, Text)> = [
+  ("(", ""),
+  (")", ""),
+  ("min", "m"),
+  ("Maj", "maj"),
+  ("M", "maj"),
+  ("Δ", "maj"),
+  ("°", "dim"),
+]
+
+// The one spelling that stands for all the ways to write this quality.
+pub fn usual_quality(quality: Str) -> Text {
+  // A triangle at the end includes the seventh.
+  var text = if quality.ends_with("Δ") { "{quality}7" } else { copy quality }
+  for (other, usual) in synonyms { text = text.replace(other, usual) }
+
+  // Anywhere but first, these two signs flatten or sharpen a note.
+  if text.starts_with("-") { text = "m{text[1..]}" }
+  if text.starts_with("+") { text = "aug{text[1..]}" }
+  written_out(text)
+}
+
+table written_out(quality: Str) -> Str {
+  "maj"       => ""
+  "ø" or "ø7" => "m7b5"
+  "sus"       => "sus4"
+  "7sus"      => "7sus4"
+  else        => quality
 }
 
 pub fn Shape.of(chord: Chord) -> Shape {
-  Shape {
-    root: chord.root.pitch(),
-    quality: usual_quality(chord.quality.replace("(", "").replace(")", "")),
-  }
+  Shape { root: chord.root.pitch(), quality: usual_quality(chord.quality) }
 }
 
 // The different shapes among these chords.

@@ -27,24 +27,75 @@ test "a chord counts once, however often it's played and however it's written" {
 
 test "knowing a chord isn't knowing its minor or its seventh" { expect best("Am A7 B", "A") == 2 }
 
-fn chords_from(parts: [(Note, Bool)]) -> List<Chord> {
-  parts.map(((root, is_minor)) => Chord { root, quality: if is_minor { "m" } else { "" } })
+// The ways to write each kind of chord.
+table Kind           | spellings: Str {
+  major              | "C Cmaj CM CMaj"
+  minor              | "Cm Cmin C-"
+  seventh            | "C7 C(7)"
+  minor_seventh      | "Cm7 Cmin7 C-7"
+  major_seventh      | "Cmaj7 CM7 CMaj7 CΔ CΔ7"
+  minor_sixth        | "Cm6 Cmin6 C-6"
+  major_ninth        | "Cmaj9 CM9 CMaj9 CΔ9"
+  minor_major        | "Cm(maj7) CmM7 CminMaj7 C-Δ7 CmΔ"
+  diminished         | "Cdim C°"
+  diminished_seventh | "Cdim7 C°7"
+  half_diminished    | "Cm7b5 Cø Cø7 Cmin7b5 Cm7(b5) C-7b5"
+  augmented          | "Caug C+"
+  augmented_seventh  | "Caug7 C+7"
+  suspended          | "Csus4 Csus"
+  suspended_second   | "Csus2"
+  suspended_seventh  | "C7sus4 C7sus"
+  added_ninth        | "Cadd9 C(add9)"
 }
 
-// This counts what the sheet would show with the capo on each fret.
+test "two spellings are one shape just if they're the same kind of chord" {
+  (first, second) = (each(Kind.all), each(Kind.all))
+  for a in chords_named(first.spellings) {
+    for b in chords_named(second.spellings) {
+      expect (a.name(), b.name(), Shape.of(a) == Shape.of(b))
+        == (a.name(), b.name(), first == second)
+    }
+  }
+}
+
+data Sample { root: Note, kind: Kind, spelling: u8, bass: Note? }
+
+fn Sample.chord(self) -> Chord {
+  ways = chords_named(@kind.spellings)
+  Chord { root: @root, quality: ways[@spelling % ways.size].quality, bass: @bass }
+}
+
+fn kind_of(chord: Chord) -> Kind {
+  Kind.all.first_where(
+    kind => chords_named(kind.spellings).any(way => way.quality == chord.quality)
+  ) else panic("it was made from a Kind")
+}
+
+// This counts what the sheet would show with the capo on each fret. Chords that are drawn apart
+// seldom match, so she also knows each one that has a fret beside it, as it's played there.
 test "no fret shows more known chords than the best" (
-  played: List<(Note, Bool)>,
-  learned: List<(Note, Bool)>,
+  played: List<(Sample, Fret?)>,
+  others: List<Sample>,
   capo: Fret,
 ) {
-  song = Song { ..song_of(chords_from(played)), capo }
+  song = Song { ..song_of(played.map(each => each.0.chord())), capo }
+  var learned = copy others
+  for (sample, at) in played {
+    fret = at else continue
+    root = note.spell(moved_by(sample.root.pitch(), capo - fret), last_sharp: 6)
+    learned.push(Sample { root, kind: sample.kind, spelling: sample.spelling +% 1, bass: none })
+  }
+
   counts = List.filled_by(12, fret => {
-    shown = song.with_capo(fret).chords().map(chord => (chord.root.pitch(), chord.quality == "m"))
-    Set.of(shown).count(each => learned.any(((root, is_minor)) => (root.pitch(), is_minor) == each))
+    shown = song.with_capo(fret).chords().map(chord => (chord.root.pitch(), kind_of(chord)))
+    Set.of(shown).count(each => learned.any(sample => (sample.root.pitch(), sample.kind) == each))
   })
 
-  expect counts.find(counts.max() else 0)
-    == best_fret(song.sounds(), shapes_of(chords_from(learned)))
+  (known, mistakes) = read_known(learned.map(sample => sample.chord().name()).join(" "))
+  sounds = song.summary().sounds()
+  expect mistakes.is_empty()
+  expect counts == List.filled_by(12, fret => known_count(sounds, known, fret))
+  expect counts.find(counts.max() else 0) == best_fret(sounds, known)
 }
 
 test "a list of known chords may have commas in it" {
