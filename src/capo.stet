@@ -41,11 +41,19 @@ table written_out(quality: Str) -> Str {
 }
 
 pub fn Shape.of(chord: Chord) -> Shape {
+  claim result.root == chord.root.pitch() and result.quality == usual_quality(chord.quality)
+
   Shape { root: chord.root.pitch(), quality: usual_quality(chord.quality) }
 }
 
 // The different shapes among these chords.
 pub fn shapes_of(chords: [Chord]) -> List<Shape> {
+  claim result.all_distinct(shape => shape)
+  claim every chord in chords { result.has(Shape.of(chord)) }
+  claim every shape in result {
+    any chord in chords { shape == Shape.of(chord) }
+  }
+
   Set.of(chords.map(chord => Shape.of(chord))).keys()
 }
 
@@ -73,6 +81,13 @@ pub fn Shape.behind_capo(self, fret: Fret) -> Shape {
   claim (result.root + fret) % 12 == @root and result.quality == @quality
 
   Shape { root: moved_by(@root, -fret), quality: @quality }
+}
+
+// What's heard when this shape is played behind a capo on `fret`.
+pub fn Shape.sound(self, fret: Fret) -> Shape {
+  claim result.root == (@root + fret) % 12 and result.quality == @quality
+
+  Shape { root: moved_by(@root, fret), quality: @quality }
 }
 
 // How many of the chords in `sounds` are played with a shape in `known`, behind a capo on `fret`.

@@ -66,13 +66,28 @@ pub fn Song.key_line(self) -> Text {
 }
 
 // The different chords that the singers hear.
-pub fn Song.sounds(self) -> List<Shape> { capo.shapes_of(@with_capo(0).chords()) }
+pub fn Song.sounds(self) -> List<Shape> {
+  claim result.all_distinct(sound => sound)
+  claim every chord in chords_in(@cells) { result.has(Shape.of(chord).sound(@capo)) }
+  claim every sound in result {
+    any chord in chords_in(@cells) { sound == Shape.of(chord).sound(@capo) }
+  }
+
+  capo.shapes_of(@chords()).map(shape => shape.sound(@capo))
+}
 
 // The different chords, in the order that they first appear.
-pub fn Song.chords(self) -> List<Chord> { Set.of(chords_in(@cells)).keys() }
+pub fn Song.chords(self) -> List<Chord> {
+  claim result.all_distinct(chord => chord)
+  claim every chord: Chord { result.has(chord) == chords_in(@cells).has(chord) }
+
+  Set.of(chords_in(@cells)).keys()
+}
 
 // The song without its words, which is quicker to try in many keys.
 pub fn Song.summary(self) -> Song {
+  claim chords_in(result.cells) == chords_in(@cells) and same_details(result, self)
+
   Song { ..self, cells: chords_in(@cells).map(chord => Cell.waiting(chord)) }
 }
 
