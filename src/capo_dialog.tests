@@ -11,6 +11,16 @@ test "the best capo position is offered, and Enter rewrites the chords for it" {
   expect user.sees("Key of Bb, capo 3 (play in G)")
 }
 
+test "the same fret is offered wherever the capo is now, and the song sounds the same there" {
+  var user = Typist("[Bb]one [Ebmaj7]two [Gmin]three [F7/A]four [Ab]five [Bb/D]six")
+  user.app.editor.set_capo(each(0..12))
+  user.press("{ctrl('o')}{ctrl('u')}G CM7 Em D7 A E")
+  expect user.sees("3 4 of 5 best   G Cmaj7 Emin D7/F# (F) G/B")
+  user.press("\r")
+  expect user.lyric() == "[G]one [Cmaj7]two [Emin]three [D7/F#]four [F]five [G/B]six"
+  expect user.sees("Key of Bb, capo 3 (play in G)")
+}
+
 test "the advice follows the chords that are typed" {
   var user = Typist(in_b_flat)
   user.press("{ctrl('o')}{down}{ctrl('u')}a, d e f#m H")

@@ -9,6 +9,20 @@ test "each key is listed with its chords, and Enter shifts the song" {
   expect user.lyric() == "[Ab]one [Db]two [Eb/G]three [Ab]four" and user.sees("Key of Ab")
 }
 
+test "every row shifts the song as far as it says, into the key that it names" {
+  keys = "Eb E F F# G Ab A Bb B C Db D".words().list()
+  shift = each(-5..=6)
+  var user = Typist("[G]one [Em]two [D/F#]three [G]four")
+  before = copy user.app.editor.song
+  user.press("{ctrl('t')}{(if shift > 0 { up } else { down }).repeat(shift.abs())}")
+  after = before.transposed(shift)
+  key = keys[(shift + 4).floor_mod(12)]
+  chords = after.chords().map(chord => chord.name()).join(" ")
+  expect user.sees("{key.pad_end(4)} {shift_label(shift).pad_end(6)} {chords}")
+  user.press("\r")
+  expect user.app.editor.song == after and user.sees("Key of {key}\n")
+}
+
 test "Esc leaves the key as it was, and typing in the list doesn't reach the words" {
   var user = Typist("[G]one")
   user.press("{ctrl('t')}x{down}{escape}")

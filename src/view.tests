@@ -1,4 +1,4 @@
-import ./typist { Typist, ctrl, down, escape, home, left, right, shift_right }
+import ./typist { Typist, ctrl, down, escape, home, left, right, shift_right, up }
 
 test "a chord is dropped onto a letter, and floats above it" {
   var user = Typist()
@@ -23,6 +23,36 @@ test "Esc leaves a chord as it was, and Ctrl-D removes it" {
   expect user.lyric() == "[G]la"
   user.press(ctrl('d'))
   expect user.lyric() == "la"
+}
+
+test "Enter with no name leaves a chord as it was" {
+  var user = Typist("[G]la")
+  user.press("{ctrl('k')}{each("", " ")}\r")
+  expect user.lyric() == "[G]la" and user.app.mode is :writing
+}
+
+test "each key that moves the cursor leads where it should" {
+  cases: List<(Str, Str)> = [
+    (left, "one two\nsix |three\nten nine"),
+    (right, "one two\nsix th|ree\nten nine"),
+    (up, "one t|wo\nsix three\nten nine"),
+    (down, "one two\nsix three\nten n|ine"),
+    (home, "one two\n|six three\nten nine"),
+    ("\x1b[F", "one two\nsix three|\nten nine"),     // End
+    ("\x1b[1;5D", "one two\nsix |three\nten nine"),  // Ctrl-Left
+    ("\x1b[1;5C", "one two\nsix three\n|ten nine"),  // Ctrl-Right
+    ("\x1b[1;5H", "|one two\nsix three\nten nine"),  // Ctrl-Home
+    ("\x1b[1;5F", "one two\nsix three\nten nine|"),  // Ctrl-End
+    ("\t", "one two\nsix three\nten |nine"),
+    ("\x1b[Z", "one |two\nsix three\nten nine"),  // Shift-Tab
+  ]
+
+  for (keys, expected) in cases {
+    var user = Typist("one [G]two\nsix three\nten [C]nine")
+    user.app.editor.move_to(13, selects: false)
+    user.press("{keys}|")
+    expect user.lyric().replace("[G]", "").replace("[C]", "") == expected
+  }
 }
 
 test "a waiting chord is shown over a blank, and explained" {
