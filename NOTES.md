@@ -32,7 +32,7 @@
 
 ### The sheet
 - A word with two close chords is spread with hyphens. The rest of a wrapped line is indented by two columns.
-- The sheet is 72 columns wide, unless that's changed for this run. A form feed ends each page at 60 lines or fewer, between verses if it can.
+- The sheet is 72 columns wide, unless that's changed for this run. A form feed ends each page at 60 lines or fewer, between verses if one ends in the page's lower half.
 - Writing the sheet replaces any earlier one of that name.
 
 ### Files

@@ -1,4 +1,5 @@
 import ./notation { Piece, cells_from, cells_from_pieces }
+import ./reader
 
 fn drawn(notation: Str, width: Size = 40) -> List<Text> {
   cells = cells_from(notation)
@@ -62,17 +63,6 @@ test "an empty lyric has a row, and so does the line after a last line break" {
   expect drawn("") == [""] and drawn("a\n") == ["a", ""]
 }
 
-// Each character of `line` that isn't a space, by its column.
-fn ink(line: Str) -> Map<Int, Text> {
-  var found = Map<Int, Text>(), column = 0
-  for each in unicode.graphemes(line) {
-    if each != " " { found[column] = each }
-    column += unicode.display_width(each)
-  }
-
-  found
-}
-
 type Width = Int where 10 <= it <= 30
 
 // This reads the text as a singer would, with no help from the rows' columns.
@@ -81,24 +71,8 @@ test "in the text, every chord is over its letter, and every letter is there" (
   width: Width,
 ) {
   cells = cells_from_pieces(pieces)
-  var seen = List<(Text, Text)>(), sung = ""
-  for row in rows_of(cells, width) {
-    (chords, words) = (row.chord_line(cells), row.word_line(cells))
-    expect unicode.display_width(chords) <= width and unicode.display_width(words) <= width
-    sung.add(words.replace(" ", "").replace("-", ""))
-    var column = 0
-    for name in chords.split(' ') {
-      if not name.is_empty() { seen.push((name, ink(words).get(column) else " ")) }
-      column += name.size + 1
-    }
-  }
-
-  var pinned = List<(Text, Text)>(), written = ""
-  for cell in cells {
-    letter = if cell is :letter(text, _) { text } else { " " }
-    if cell.chord() is some(chord) { pinned.push((chord.name(), letter)) }
-    if letter != " " { written.add(letter) }
-  }
-
-  expect seen == pinned and sung == written
+  var lines = List<Text>()
+  for row in rows_of(cells, width) { lines.extend([row.chord_line(cells), row.word_line(cells)]) }
+  expect lines.all(line => unicode.display_width(line) <= width)
+  expect reader.read_lines(lines) == reader.reading_of(cells, " ")
 }

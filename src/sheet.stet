@@ -12,52 +12,103 @@ const page_lines = 60
 // A form feed has a line of its own, since a viewer that shows it as ^L would push chords along.
 pub const page_break = "\x0c"
 
+// The lines of one row, which have to stay on the same page.
+data Block { chords: Text? = none, words: Text = "" }
+
+fn Block.height(self) -> Size {
+  if @chords is none { 1 } else { 2 }
+}
+
+// The words under a line of chords alone are blank too, but they don't end a verse.
+fn Block.is_gap(self) -> Bool { @chords is none and @words.is_empty() }
+
 pub fn text(song: Song, width: Width) -> Text {
   lines(song, width).map(line => "{line}\n").join("")
 }
 
 pub fn lines(song: Song, width: Width) -> List<Text> {
-  var blocks = List<List<Text>>()
+  var blocks = List<Block>()
   for heading in [song.title, song.key_line()] {
     if not heading.is_empty() { blocks.append(blocks_of(lyric.cells_of(heading), width)) }
   }
 
-  if not blocks.is_empty() { blocks.push([""]) }
+  if not blocks.is_empty() { blocks.push(Block {}) }
   blocks.append(blocks_of(song.cells, width))
-  while blocks.last() is some([""]) { _ = blocks.pop() }
-  paginate(blocks)
+  while blocks.last() is some(last) and last.is_gap() { _ = blocks.pop() }
+
+  var printed = List<Text>()
+  for number, page in pages_of(blocks) {
+    if number > 0 { printed.push(page_break) }
+    for block in page {
+      if block.chords is some(chords) { printed.push(chords) }
+      printed.push(block.words)
+    }
+  }
+
+  printed
 }
 
-// A block is the lines of one row, which have to stay on the same page.
-fn blocks_of(cells: [Cell], width: Width) -> List<List<Text>> {
-  var blocks = List<List<Text>>()
+fn blocks_of(cells: [Cell], width: Width) -> List<Block> {
+  var blocks = List<Block>()
   for row in layout.rows_of(cells, width) {
     words = row.word_line(cells)
     if row.has_chords(cells) {
-      blocks.push([row.chord_line(cells), words])
+      blocks.push(Block { chords: row.chord_line(cells), words })
     } else if not words.is_empty() or layout.starts_line(cells, row.start) {
       // Spaces that have wrapped by themselves are left out, or they'd look like the end of a
       // verse.
-      blocks.push([words])
+      blocks.push(Block { words })
     }
   }
 
   blocks
 }
 
-// Ends each page between verses if there's a gap in its lower half, and otherwise between rows.
-fn paginate(blocks: [List<Text>]) -> List<Text> {
-  var lines = List<Text>(), page_start = 0
-  for block in blocks {
-    if lines.size - page_start + block.size > page_lines {
-      middle = page_start + page_lines / 2
-      gap = lines[middle..].find_last_where(line => line.is_empty())
-      page_start = if gap is some(n) { middle + n + 1 } else { lines.size }
-      lines.insert(page_start, page_break)
-    }
+spec fn lines_in(blocks: [Block]) -> Int {
+  blocks.sum(block => if block.chords is none { 1 } else { 2 })
+}
 
-    lines.extend(block)
+// Every page but the first gives a line to its form feed.
+fn pages_of(blocks: [Block]) -> List<[Block]> {
+  claim result.flat_map(page => page) == blocks
+  claim every number, page in result {
+    page.size > 0 and lines_in(page) + (if number > 0 { 1 } else { 0 }) <= 60
   }
 
-  lines
+  var pages = List<[Block]>(), start: Size = 0
+  while start < blocks.size {
+    invariant start <= blocks.size and pages.flat_map(page => page) == blocks[..start]
+    invariant every number, page in pages {
+      page.size > 0 and lines_in(page) + (if number > 0 { 1 } else { 0 }) <= 60
+    }
+
+    end = start + fill_page(blocks[start..], has_form_feed: not pages.is_empty())
+    pages.push(blocks[start..end])
+    start = end
+  }
+
+  pages
+}
+
+// Returns how many blocks go on a page. It ends between verses if there's a gap in its lower half,
+// and otherwise between rows.
+fn fill_page(blocks: [Block], has_form_feed: Bool) -> Size {
+  claim result <= blocks.size and (result > 0 or blocks.is_empty())
+  claim lines_in(blocks[..result]) + (if has_form_feed { 1 } else { 0 }) <= 60
+
+  spec feed = if has_form_feed { 1 } else { 0 }
+  var used = if has_form_feed { 1 } else { 0 }, last_break: Size = 0
+  for at, block in blocks {
+    invariant used == feed + lines_in(blocks[..at]) and used <= 60
+    invariant last_break <= at and feed + lines_in(blocks[..last_break]) <= 60
+
+    if used + block.height() > page_lines {
+      return if last_break > 0 { last_break } else { at }
+    }
+
+    if block.is_gap() and used >= page_lines / 2 { last_break = at + 1 }
+    used += block.height()
+  }
+
+  blocks.size
 }

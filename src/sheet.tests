@@ -1,4 +1,7 @@
-import ./notation { cells_from }
+import unicode
+import ./capo { Fret }
+import ./notation { Piece, cells_from, cells_from_pieces }
+import ./reader { is_chord_line }
 
 fn song_of(notation: Str) -> Song { Song { cells: cells_from(notation) } }
 
@@ -41,4 +44,61 @@ test "a page never ends between chords and their words" {
 test "a verse that would cross the end of a page starts the next one" {
   found = pages("{"[G]la\n".repeat(4)}\n".repeat(7))
   expect found.map(page => page.count(line => line == "la")) == [24, 4]
+}
+
+test "a line of chords alone isn't taken for the end of a verse" {
+  found = pages("{"la\n".repeat(40)}\n[G]_\n{"di\n".repeat(30)}")
+  expect found.map(page => copy page[0]) == ["Key of G", "G"] and found[1].size == 32
+}
+
+fn ends_verse(page: [Text], at: Size) -> Bool {
+  page[at].is_empty() and not (at > 0 and is_chord_line(page[at - 1]))
+}
+
+type Repeats = Int where 1 <= it <= 20
+type Columns = Int where 1 <= it <= 40
+
+// Each passage is a line that's sung several times, and then perhaps a gap.
+type Passages = List<(List<Piece>, Repeats, Bool)> where it.size <= 8
+
+fn cells_from_passages(passages: Passages) -> List<Cell> {
+  passages.flat_map(((pieces, repeats, has_gap)) => {
+    line = cells_from_pieces(pieces.first_items(12)) + [Cell.line_end]
+    List.filled(repeats, line).join([]) + lyric.cells_of(if has_gap { "\n" } else { "" })
+  })
+}
+
+test "on every page, each chord is over its letter, and the pages hold the whole song" (
+  passages: Passages,
+  width: Columns,
+  capo: Fret,
+) {
+  song = Song { title: "a song", capo, cells: cells_from_passages(passages) }
+  printed = text(song, width).lines().map(line => copy line)
+  sheets = printed.split_where(line => line == page_break).map(page => copy page)
+
+  // The heading ends at the first gap, unless that's all there is.
+  heading = printed.first_items(printed.find("") else printed.size)
+  expect heading.join("").replace(" ", "") == "asong{song.key_line().replace(" ", "")}"
+
+  var found = reader.Reading {}
+  for number, page in sheets {
+    reading = reader.read_lines(page[if number == 0 { heading.size } else { 0 }..])
+    found.chords.append(reading.chords)
+    found.words.add(reading.words)
+
+    // The form feed takes the first line of a later page.
+    used = if number == 0 { 0 } else { 1 }
+    expect used + page.size <= 60
+    if number == sheets.size - 1 { continue }
+    has_late_gap = any at in 30 - used..page.size { ends_verse(page, at) }
+    expect if has_late_gap { ends_verse(page, page.size - 1) } else { used + page.size >= 59 }
+  }
+
+  expect found == reader.reading_of(song.cells, " ")
+
+  // Only one chord or one letter may be too wide.
+  for line in printed.filter(each => unicode.display_width(each) > width) {
+    expect if is_chord_line(line) { not line.has(' ') } else { unicode.grapheme_count(line) == 1 }
+  }
 }

@@ -7,3 +7,9 @@ test "the preview wraps at the width that's chosen, which stays above 0" {
   user.press(escape)
   expect user.app.request is none and user.app.mode is :writing
 }
+
+test "the preview shows where a page ends" {
+  var user = Typist("la\n".repeat(61), (40, 80))
+  user.press(ctrl('p'))
+  expect user.sees("── new page ──") and user.frame().text().count("│ la") == 61
+}
