@@ -20,6 +20,7 @@
 - Typing over a selection keeps its chords waiting. Erasing it, cutting it or pasting over it removes them.
 - Pasted chords are the ones that were copied, even if the key has changed since.
 - A tab becomes a space, and other control characters are left out, whether they're pasted or read from the file.
+- Two letters that pasting or erasing brings together, such as a letter and an accent, stay two for the cursor until the song is next opened. If joining them would change their width, the sheet has a zero-width space between them.
 - Ctrl-Z backs out of a prompt or a dialog. Ctrl-C there saves the song and exits with 130.
 
 ### Chords and keys

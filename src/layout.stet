@@ -12,6 +12,8 @@ pub fn Row.end(self) -> Int { @start + @columns.size }
 // The rest of a line that has wrapped is indented, so that a singer can tell it from a new line.
 const wrap_indent = 2
 
+const zero_width_space = "\u{200b}"
+
 pub fn letter_width(cell: Cell) -> Size {
   match cell {
     :letter(text, _) => unicode.display_width(text)
@@ -159,11 +161,22 @@ pub fn Row.word_line(self, cells: [Cell]) -> Text {
   for i, cell in cells[@start..@end()] {
     is_in_word = i > 0 and takes_hyphen(cells[@start + i - 1]) and takes_hyphen(cell)
     line.add((if is_in_word { "-" } else { " " }).repeat(@columns[i] - used))
-    line.add(if cell is :letter(text, _) { text } else { " " })
+    letter = if cell is :letter(text, _) { text[..] } else { " " }
+    if not keeps_widths(line, letter) { line.add(zero_width_space) }
+    line.add(letter)
     used = @columns[i] + letter_width(cell)
   }
 
   line.trim_end()
+}
+
+// An edit can bring together two letters that print as one, such as the halves of an emoji. This is
+// false if that would change the room that they take, and so move later letters off their chords.
+pub fn keeps_widths(line: Str, letter: Str) -> Bool {
+  if line.is_empty() or letter.is_ascii() { return true }
+  last = line[unicode.grapheme_start(line, line.size - 1)..]
+  unicode.display_width("{last}{letter}")
+    == unicode.display_width(last) + unicode.display_width(letter)
 }
 
 // Scripts with wide letters, such as Chinese, aren't hyphenated.

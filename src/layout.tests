@@ -76,3 +76,36 @@ test "in the text, every chord is over its letter, and every letter is there" (
   expect lines.all(line => unicode.display_width(line) <= width)
   expect reader.read_lines(lines) == reader.reading_of(cells, " ")
 }
+
+// Pasting or erasing can leave any of these side by side, each in a cell of its own.
+table Joiner | text: Str {
+  letter     | "e"
+  digit      | "1"
+  space      | " "
+  accent     | "\u{301}"
+  heart      | "❤"
+  as_emoji   | "\u{fe0f}"
+  keycap     | "\u{20e3}"
+  woman      | "👩"
+  joiner     | "\u{200d}"
+  skin_tone  | "🏽"
+  half_flag  | "🇺"
+  consonant  | "क"
+  virama     | "\u{94d}"
+}
+
+fn drawn_apart(parts: [Joiner]) -> List<Text> {
+  cells = parts.flat_map(part => lyric.cells_of(part.text)) + cells_from("[G]x")
+  row = rows_of(cells, 2 * cells.size)[0]
+  [row.chord_line(cells), row.word_line(cells)]
+}
+
+test "letters that would join into a picture of another width are kept apart" {
+  expect drawn_apart([:heart, :as_emoji]) == [" G", "❤\u{200b}\u{fe0f}x"]
+  expect drawn_apart([:woman, :joiner, :woman]) == ["    G", "👩\u{200d}\u{200b}👩x"]
+  expect drawn_apart([:consonant, :virama, :consonant]) == ["  G", "क\u{94d}कx"]
+}
+
+test "whatever joins, the next chord is over its letter" (parts: List<Joiner>) {
+  expect reader.read_lines(drawn_apart(parts)).chords == [("G", "x")]
+}

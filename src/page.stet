@@ -1,4 +1,5 @@
 // The middle of the screen, where the song is written.
+import unicode
 import extra/term_ui as ui
 import extra/tui { Event, Frame, Key, MouseEvent, Style }
 import ./app { App }
@@ -150,7 +151,8 @@ fn draw_row(edit frame: Frame, line: Int, row: Row, app: App) {
     is_marked = from <= row.start + i < to
     match cell {
       :letter(text, chord) => {
-        frame.put(column, line, text, Style { underline: chord is not none, reverse: is_marked })
+        shown = with_marks(text, cells[row.start + i + 1..row.end()])
+        frame.put(column, line, shown, Style { underline: chord is not none, reverse: is_marked })
         if chord is some(pinned) { frame.put(column, line - 1, pinned.name(), chord_style) }
       }
       :waiting(chord) => {
@@ -160,4 +162,17 @@ fn draw_row(edit frame: Frame, line: Int, row: Row, app: App) {
       :line_end => {}
     }
   }
+}
+
+// A mark that was pasted after a letter has a cell of its own, but no column to be drawn in.
+fn with_marks(letter: Str, after: [Cell]) -> Text {
+  var shown = copy letter
+  if unicode.display_width(letter) == 0 { return shown }
+  for cell in after {
+    :letter(mark, _) = cell else break
+    if layout.letter_width(cell) > 0 or not layout.keeps_widths(shown, mark) { break }
+    shown.add(mark)
+  }
+
+  shown
 }

@@ -8,12 +8,13 @@ pub data Reading { chords: List<(Text, Text)> = [], words: Text = "" }
 
 pub fn is_chord_line(line: Str) -> Bool { line.trim_start().get(0) is some('A'..='G') }
 
-// The character of `line` that starts at `column`, or a space if there's none.
-pub fn letter_at(line: Str, column: Int) -> Text {
+// The character of `line` that's printed from `column` on, or a space if there's none.
+fn letter_at(line: Str, column: Int) -> Text {
   var at = 0
   for each in unicode.graphemes(line) {
-    if at == column { return each }
-    at += unicode.display_width(each)
+    width = unicode.display_width(each)
+    if at == column and width > 0 { return each }
+    at += width
   }
 
   " "

@@ -86,6 +86,12 @@ test "pasted lines are added as words, with any chords that they have in bracket
   expect user.lyric() == "one\n [C]two[G]la"
 }
 
+test "a mark that's pasted after a letter is shown on it, and moves no chord" {
+  var user = Typist("[C]e ❤ [G]b c")
+  user.press("{right}\x1b[200~\u{301}\x1b[201~{right}{right}\x1b[200~\u{fe0f}\x1b[201~")
+  expect user.sees("  C   G\n  e\u{301} ❤ b c\n")
+}
+
 test "Ctrl-Z undoes, and Ctrl-Y redoes" {
   var user = Typist("[G]la")
   user.press("{ctrl('d')}{ctrl('z')}{ctrl('z')}")
