@@ -4,7 +4,7 @@ import extra/tui
 import server/scenarios {
   HostProcess, becomes_true, read_file, run_command, start_command, write_file,
 }
-import ./typist { ctrl }
+import ./typist { ctrl, down, up }
 
 const leave_full_screen = "\x1b[?1049l"
 
@@ -48,6 +48,22 @@ test "a new song is saved on the way out, and is there the next time" with scena
     expect quit(process) == 0 and read_file("new.cho") == "oh [Am]say\n"
     expect process.terminal_output().contains(leave_full_screen)
     press(open("new.cho"), "", "oh say")
+  })
+}
+
+test "a change to just the title, the key or the capo is there the next time" with scenarios {
+  (keys, shown) = each(
+    ("{ctrl('e')}Lullaby\r", "Lullaby"),
+    ("{ctrl('e')}\tEm\r", "Key of Em"),
+    ("{ctrl('t')}{up}\r", "Key of Ab"),
+    ("{ctrl('o')}{down}{down}\r", "Key of G, capo 2 (play in F)"),
+  )
+
+  on_machine(() => {
+    process = open()
+    press(process, keys, shown)
+    expect quit(process) == 0
+    press(open(), "", shown)
   })
 }
 

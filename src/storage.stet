@@ -17,6 +17,9 @@ pub type Stored {
 
 // A file that doesn't exist holds an empty song, and isn't made until there's something to save.
 pub fn load(path: Path) -> (Song, Stored) {
+  claim never uses files except [files.read]
+  claim if succeeds { result.1.holds(result.0) }
+
   text = io.read_text(path) catch io.Error { reason: :missing, .. } { "" }
   found = song_file.read(text)
   (found, Stored { song: Frozen.of(found), texts: Frozen.of([text]) })
@@ -26,6 +29,10 @@ pub fn Stored.holds(self, current: Song) -> Bool { @song is some(saved) and save
 
 // Saves the song, unless the file has been changed by someone else and `may_overwrite` is false.
 pub fn Stored.save(edit self, path: Path, current: Song, may_overwrite: Bool) {
+  // The song only counts as saved once the file has been replaced, so a failure is tried again.
+  claim if succeeds { io.update returned _ and @holds(current) } else { @song is none }
+  claim never uses files except [io.update]
+
   text = song_file.write(current)
   @song = none
   io.update(path, had => {
