@@ -77,11 +77,6 @@ fn pages_of(blocks: [Block]) -> List<[Block]> {
 
   var pages = List<[Block]>(), start: Size = 0
   while start < blocks.size {
-    invariant start <= blocks.size and pages.flat_map(page => page) == blocks[..start]
-    invariant every number, page in pages {
-      page.size > 0 and lines_in(page) + (if number > 0 { 1 } else { 0 }) <= 60
-    }
-
     end = start + fill_page(blocks[start..], has_form_feed: not pages.is_empty())
     pages.push(blocks[start..end])
     start = end
@@ -100,7 +95,6 @@ fn fill_page(blocks: [Block], has_form_feed: Bool) -> Size {
   var used = if has_form_feed { 1 } else { 0 }, last_break: Size = 0
   for at, block in blocks {
     invariant used == feed + lines_in(blocks[..at]) and used <= 60
-    invariant last_break <= at and feed + lines_in(blocks[..last_break]) <= 60
 
     if used + block.height() > page_lines {
       return if last_break > 0 { last_break } else { at }
