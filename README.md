@@ -39,13 +39,13 @@ The proofs reach as far as the editor's methods, which the keys and dialogs call
   - Typing puts just that character in the words, in place of any selection, and loses no chord.
   - Backspace and Delete take the selection, or else at most one letter, line break or waiting chord. Erasing a letter with nothing selected loses no chord.
   - Pinning puts the chord at the cursor, and removing takes every chord in the selection or at the cursor. Neither changes the words.
-  - Cutting takes the selection or the cursor's line, and pasting puts in what was cut or copied, with its chords.
+  - Cutting and copying put the selection or the cursor's line on the clipboard, with its chords, and pasting puts in just what's on the clipboard.
 - **Wrapping** gives each letter and its chord one column in one row, and leaves none out. Letters don't overlap, chords have a space between them, and nothing crosses the margin unless it's too wide for a row of its own.
-- **Pages** hold all of the sheet's rows, in order. No row's chords are on a different page from its words, and no page has more than 60 lines.
+- **Dividing rows into pages** keeps them all, in order, and each row's chords with its words. No page gets more than 60 lines.
 - **Transposing** moves every root and bass note by the same number of semitones, and changes no letter, no chord's quality and not the title. The song's key moves as far, whether it's stated or guessed, and the heading names that key.
 - **Spelling.** After a change of key or capo, the chords are spelled for the key that the song then has. A note of its scale is never a sharp in a flat key, or a flat in any other. Outside the scale, a root on a black key is spelled by its place in the key, and such a bass note by its interval above the root.
 - **The capo.** Moving it doesn't change the pitch at which any chord sounds. The advice counts each of the song's different chords once, and no fret leaves more that you know than the one suggested.
-- **Files.** Loading a song writes nothing, and a save only counts once the file has been written.
+- **Files.** Loading a song writes nothing, and a song is only recorded as saved once the file has been written.
 
 ## What's only tested
 - Which method each key, click and dialog calls, and what it passes. That includes the capo dialog, which joins the proved parts of the advice together.

@@ -291,7 +291,8 @@ pub fn Editor.cut(edit self) {
   spec start = old @copied_range().0
   spec end = old @copied_range().1
   claim @song.cells == was[..start] + was[end..] and same_details(@song, old @song)
-  claim was[start..end].is_prefix_of(@clipboard.value)
+  claim @clipboard.value == was[start..end]
+    or (not old @has_selection() and @clipboard.value == was[start..end] + [:line_end])
 
   @copy_cells()
   (from, to) = @copied_range()
