@@ -107,6 +107,18 @@ test "of two editors on one song, the later one overwrites only when it's told t
   })
 }
 
+test "Ctrl-S doesn't overwrite another program's change while the preview hides the warning"
+    with scenarios {
+  on_machine(() => {
+    process = open()
+    press(process, ctrl('p'), "columns wide")
+    write_file("song.cho", "theirs\n")
+    process.type_text(ctrl('s').repeat(2))
+    _ = tasks.sleep(2s)
+    expect read_file("song.cho") == "theirs\n"
+  })
+}
+
 test "if two editors quit at once, one song is saved and the other is printed" with scenarios {
   on_machine(() => {
     (first, second) = (open(), open())
