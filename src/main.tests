@@ -119,6 +119,25 @@ test "Ctrl-S doesn't overwrite another program's change while the preview hides 
   })
 }
 
+test "on any screen, Ctrl-S overwrites another program's change just if she's told that it will"
+    with scenarios {
+  opening = each("", ctrl('k'), ctrl('t'), ctrl('o'), ctrl('e'), ctrl('p'), ctrl('g'))
+  typed = each("", "oh ")
+  on_machine(() => {
+    process = open()
+    write_file("song.cho", "theirs\n")
+    process.type_text("{typed}{opening}")
+    _ = tasks.sleep(2s)
+    var was_told = false
+    for _ in 0..2 {
+      was_told = was_told or screen(process).contains("Ctrl-S overwrites it")
+      process.type_text(ctrl('s'))
+      _ = tasks.sleep(2s)
+      expect (read_file("song.cho") != "theirs\n") == was_told
+    }
+  })
+}
+
 test "if two editors quit at once, one song is saved and the other is printed" with scenarios {
   on_machine(() => {
     (first, second) = (open(), open())
