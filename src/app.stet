@@ -68,3 +68,7 @@ pub fn App.pin_named(edit self, name: Str) {
     @notice = "“{name.trim()}” isn't a chord. Try one like G, Am, F#m7, Bbsus4 or D/F#."
   }
 }
+
+// Whether Ctrl-S would be her answer to the warning that the file has changed. A dialog may hide
+// that.
+pub fn App.may_overwrite(self) -> Bool { @saving is :changed_elsewhere and @mode is :writing }

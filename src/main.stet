@@ -62,7 +62,7 @@ fn serve_request(path: Path, edit state: State) {
   match request {
     :write_sheet => write_sheet(path, edit state.app)
     :save => {
-      save_song(path, edit state, may_overwrite: state.app.saving is :changed_elsewhere)
+      save_song(path, edit state, may_overwrite: state.app.may_overwrite())
       if state.app.saving is :saved { state.app.notice = "Saved in {path.display()}." }
     }
   }

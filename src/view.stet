@@ -1,7 +1,7 @@
 // What the screen shows around the song, and the keys that aren't for typing it.
 import extra/term_ui as ui
 import extra/tui { Style }
-import ./app { App, Saving }
+import ./app { App }
 import ./capo_dialog
 import ./details_dialog
 import ./help_dialog
@@ -31,7 +31,7 @@ pub fn show(edit app: App) {
   })
 
   title_bar(app.editor.song)
-  save_warning(app.saving)
+  save_warning(app)
   page.show(edit app)
   ui.column(padding: (1, 0), () => match app.mode {
     :writing => commands(edit app)
@@ -54,9 +54,9 @@ fn title_bar(song: Song) {
   })
 }
 
-fn save_warning(saving: Saving) {
-  problem = saving.problem() else return
-  advice = if saving is :changed_elsewhere { "Ctrl-S overwrites it." } else { "Trying again." }
+fn save_warning(app: App) {
+  problem = app.saving.problem() else return
+  advice = if app.may_overwrite() { "Ctrl-S overwrites it." } else { "Trying again." }
   ui.text(" Not saved: {problem}. {advice}", style: Style { color: :red, bold: true })
 }
 
