@@ -33,6 +33,12 @@ test "a second title isn't lost" {
   expect found.title == "One" and notation_of(found.cells) == "la\n\{title: Two}"
 }
 
+test "a later song's capo, or a later verse's key, isn't given to the chords above it" {
+  expect read("\{title: One}\n[G]la\n\n\{title: Two}\n\{capo: 3}\n[D]di [G]da\n").key_line()
+    == "Key of G"
+  expect read("[G]la [C]la\n\{key: A}\n[A]la\n\{key: G}\n[G]la\n").key_line() == "Key of G"
+}
+
 test "words that look like chords or directives come back as words" {
   typed = Song { cells: lyric.cells_of(each("[G]la", "[]", "\{capo: 1}", `\[G]`, `a\`)) }
   expect read(write(typed)) == typed
