@@ -77,3 +77,25 @@ test "any text can be read, and saving it again changes it no further" (text: Te
   saved = write(read(text))
   expect write(read(saved)) == saved
 }
+
+// Lines that a file from another program may have.
+table Line | text: Str {
+  title    | "\{title: Two}"
+  key      | "\{key: D}"
+  capo     | "\{capo: 3}"
+  artist   | "\{artist: Anon}"
+  blank    | ""
+  words    | "la di da"
+  sung     | "[G]la di [C]da"
+}
+
+fn file_of(lines: [Line]) -> Text { lines.map(line => "{line.text}\n").join("") }
+
+test "nothing after a chord, or in a second song, changes the title, the key or the capo" (
+  first: List<Line>,
+  rest: List<Line>,
+) {
+  start = first + each([Line.sung].list(), [Line.title, Line.words, Line.title].list())
+  expect Song { ..read(file_of(start + rest)), cells: [] }
+    == Song { ..read(file_of(start)), cells: [] }
+}
