@@ -23,9 +23,11 @@ const brackets = ascii_set("[]")
 const special = ascii_set(`[\`)
 
 pub fn read(text: Str) -> Song {
-  var found = Song {}, lines = List<Str>(), has_heading = false
+  var found = Song {}, lines = List<Str>(), has_heading = false, is_in_heading = true
   for line in text.trim_prefix("\u{feff}").lines() {
-    if directive_in(line) is some(directive) and accept(edit found, directive) {
+    is_in_heading = is_in_heading and not ends_heading(line, found)
+    if is_in_heading and directive_in(line) is some(directive) {
+      apply(edit found, directive)
       has_heading = has_heading or lines.is_empty()
     } else {
       lines.push(line)
@@ -48,16 +50,23 @@ fn directive_in(line: Str) -> Directive? {
   }
 }
 
-// Returns false if the song already has that detail, as in a file that holds several songs.
-fn accept(edit target: Song, directive: Directive) -> Bool {
-  match directive {
-    :title(title) if target.title.is_empty() => target.title = title
-    :key(key) if target.stated_key is none => target.stated_key = key
-    :capo(fret) if target.capo == 0 => target.capo = fret
-    else => return false
+// The heading ends at the first chord, or at a detail that the song already has. A directive from
+// there on is about a later verse or another song.
+fn ends_heading(line: Str, so_far: Song) -> Bool {
+  match directive_in(line) {
+    some(:title(_)) => not so_far.title.is_empty()
+    some(:key(_)) => so_far.stated_key is not none
+    some(:capo(_)) => so_far.capo > 0
+    none => read_cells(line).any(cell => cell.chord() is not none)
   }
+}
 
-  true
+fn apply(edit target: Song, directive: Directive) {
+  match directive {
+    :title(title) => target.title = title
+    :key(key) => target.stated_key = key
+    :capo(fret) => target.capo = fret
+  }
 }
 
 // The mark that `text` starts with, and the text after it.
