@@ -39,6 +39,11 @@ test "a later song's capo, or a later verse's key, isn't given to the chords abo
   expect read("[G]la [C]la\n\{key: A}\n[A]la\n\{key: G}\n[G]la\n").key_line() == "Key of G"
 }
 
+test "saving adds no backslash to another song's title, or to a slide in tablature" {
+  text = each("\{title: One}\n\nla\n\{title: Two}\n", "e|--7\\5--|\n")
+  expect write(read(text)) == text
+}
+
 test "words that look like chords or directives come back as words" {
   typed = Song { cells: lyric.cells_of(each("[G]la", "[]", "\{capo: 1}", `\[G]`, `a\`)) }
   expect read(write(typed)) == typed
