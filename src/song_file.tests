@@ -56,6 +56,9 @@ table Trap   | text: Str {
   backslash  | `\`
   brace      | "\{"
   directive  | "\{title: x}"
+  title_line | "\{title: x}\n"
+  key_line   | "\{key: G}\n"
+  capo_line  | "\{capo: 1}\n"
 }
 
 type Part = piece(Piece) | trap(Trap) | trap_with_chord(Trap)
@@ -84,14 +87,16 @@ test "any text can be read, and saving it again changes it no further" (text: Te
 }
 
 // Lines that a file from another program may have.
-table Line | text: Str {
-  title    | "\{title: Two}"
-  key      | "\{key: D}"
-  capo     | "\{capo: 3}"
-  artist   | "\{artist: Anon}"
-  blank    | ""
-  words    | "la di da"
-  sung     | "[G]la di [C]da"
+table Line  | text: Str {
+  title     | "\{title: Two}"
+  key       | "\{key: D}"
+  capo      | "\{capo: 3}"
+  artist    | "\{artist: Anon}"
+  slide     | `e|--7\5--|`
+  continued | `[G]la \ di \`
+  blank     | ""
+  words     | "la di da"
+  sung      | "[G]la di [C]da"
 }
 
 fn file_of(lines: [Line]) -> Text { lines.map(line => "{line.text}\n").join("") }
@@ -103,4 +108,14 @@ test "nothing after a chord, or in a second song, changes the title, the key or 
   start = first + each([Line.sung].list(), [Line.title, Line.words, Line.title].list())
   expect Song { ..read(file_of(start + rest)), cells: [] }
     == Song { ..read(file_of(start)), cells: [] }
+}
+
+test "another program's lines are saved as they were, and only the heading's may move" (
+  lines: List<Line>,
+) {
+  text = file_of(lines)
+  saved = write(read(text))
+  expect saved.lines().filter(line => line != "").sorted()
+    == text.lines().filter(line => line != "").sorted()
+  if lines.find(:sung) is some(first) { expect saved.ends_with(file_of(lines[first..])) }
 }
