@@ -40,4 +40,5 @@
 - The song is saved within about a second of a change, and on the way out. Opening it changes nothing.
 - If another program has changed the file, it isn't overwritten until Ctrl-S is pressed under the warning, with no prompt or dialog open. A song that can't be saved at the end is printed on the terminal, and the exit code is 1.
 - Only the directives title, key and capo are read, and only until a line has a chord or repeats one of the three. Other directives, and brackets that don't hold a chord, are kept as words, so transposing leaves them as they are. A file that isn't UTF-8 is refused.
+- In the file, a backslash makes a [, { or \ after it a plain letter. Saving writes one only where it's needed, so another program's `\\` or `\[` may lose a backslash.
 - If two editors both change the list of known chords, the later one's list is kept.

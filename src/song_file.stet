@@ -78,6 +78,8 @@ fn mark_in(text: Str) -> (Mark, Str)? {
   if name[0] is 'A'..='G' { (:chord(try Chord.parse(name)), rest) } else { none }
 }
 
+fn starts_escape(text: Str) -> Bool { text.bytes is ['\\', '[' | '{' | '\\', ..] }
+
 // Reads words that have chords among them.
 pub fn read_cells(text: Str) -> List<Cell> {
   var cells = List<Cell>(), rest = text
@@ -90,7 +92,7 @@ pub fn read_cells(text: Str) -> List<Cell> {
       chord = if mark is :chord(next) { next } else { none }
       rest = after
     } else {
-      start = if rest[0] == '\\' and rest.get(1) is some('[' | '{' | '\\') { 1 } else { 0 }
+      start = if starts_escape(rest) { 1 } else { 0 }
       words.add(rest[start..start + 1])
       rest = rest[start + 1..]
     }
@@ -112,9 +114,13 @@ pub fn write(source: Song) -> Text {
   if source.stated_key is some(key) { text.add("\{key: {key.name()}}\n") }
   if source.capo > 0 { text.add("\{capo: {source.capo}}\n") }
   if not text.is_empty() { text.add("\n") }
+
+  var is_in_heading = true
   for cells in source.cells.split_where(cell => cell is :line_end) {
     line = write_line(cells)
-    text.add(if directive_in(line) is none { "{line}\n" } else { "\\{line}\n" })
+    is_in_heading = is_in_heading and not ends_heading(line, source)
+    if is_in_heading and directive_in(line) is not none { text.add("\\") }
+    text.add("{line}\n")
   }
 
   text
@@ -124,23 +130,26 @@ fn write_line(cells: [Cell]) -> Text {
   var line = "", words = ""
   for at, cell in cells {
     if cell.chord() is some(chord) {
-      line.add("{escaped(replace(edit words, ""))}[{chord.name()}]")
+      line.add("{escaped(replace(edit words, ""), is_before_chord: true)}[{chord.name()}]")
     }
 
     if cell is :letter(text, _) { words.add(text) }
     if cell is :waiting(_) and cells.get(at + 1) is some(:letter(_, none)) { line.add("[]") }
   }
 
-  line + escaped(words)
+  line + escaped(words, is_before_chord: false)
 }
 
-fn escaped(words: Str) -> Text {
+fn escaped(words: Str, is_before_chord: Bool) -> Text {
   var text = "", rest = words
   while rest.find_in(special) is some(at) {
     text.add(rest[..at])
-    if rest[at] == '\\' or mark_in(rest[at..]) is not none { text.add("\\") }
-    text.add(rest[at..at + 1])
-    rest = rest[at + 1..]
+    rest = rest[at..]
+    is_misread =
+      mark_in(rest) is not none or starts_escape(rest) or (rest == "\\" and is_before_chord)
+    if is_misread { text.add("\\") }
+    text.add(rest[..1])
+    rest = rest[1..]
   }
 
   text + rest
