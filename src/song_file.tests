@@ -18,6 +18,12 @@ test "a file from another program is read, with its byte-order mark and CR LF" {
   expect notation_of(found.cells) == "\{artist: Anon}\n[G]_[C]la la"
 }
 
+test "a file whose lines end in CR isn't all taken for its title" {
+  found = read("\{title: Hey}\r\{capo: 2}\r[G]la\r\{end_of_chorus}\r")
+  expect found.title == "Hey" and found.capo == 2
+  expect notation_of(found.cells) == "[G]la\n\{end_of_chorus}"
+}
+
 test "a stray byte-order mark isn't a letter" {
   expect write(read("\u{feff}\u{feff}\u{feff}la")) == "la\n"
 }
