@@ -125,3 +125,8 @@ test "another program's lines are saved as they were, and only the heading's may
     == text.lines().filter(line => line != "").sorted()
   if lines.find(:sung) is some(first) { expect saved.ends_with(file_of(lines[first..])) }
 }
+
+test "a file is the same song, however its lines end" (lines: List<Line>) {
+  text = file_of(lines)
+  expect read(text.replace("\n", each("\r\n", "\r", "\u{2028}", "\u{2029}"))) == read(text)
+}
