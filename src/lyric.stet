@@ -23,12 +23,16 @@ pub fn Cell.is_space(self) -> Bool { self is :letter(" ", _) }
 // A byte-order mark can't be a letter, since it would be lost from the start of the song's file.
 pub fn is_printable(char: Char) -> Bool { not char.is_unsafe_to_print() and char != '\u{feff}' }
 
+pub fn with_lf_endings(text: Str) -> Text {
+  text.replace("\r\n", "\n").replace("\r", "\n").replace("\u{2028}", "\n").replace("\u{2029}", "\n")
+}
+
 // Returns the cells of plain text. Tabs become spaces, and other control characters are left out.
 pub fn cells_of(text: Str) -> List<Cell> {
   var printable = ""
-  for char in text.replace("\r\n", "\n").chars {
+  for char in with_lf_endings(text).chars {
     match char {
-      '\n' | '\r' | '\u{2028}' | '\u{2029}' => printable.push('\n')
+      '\n' => printable.push('\n')
       '\t' => printable.push(' ')
       else => if is_printable(char) { printable.push_char(char) }
     }

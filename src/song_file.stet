@@ -23,8 +23,9 @@ const brackets = ascii_set("[]")
 const special = ascii_set(`[\`)
 
 pub fn read(text: Str) -> Song {
+  contents = lyric.with_lf_endings(text.trim_prefix("\u{feff}"))
   var found = Song {}, lines = List<Str>(), has_heading = false, is_in_heading = true
-  for line in text.trim_prefix("\u{feff}").lines() {
+  for line in contents.lines() {
     is_in_heading = is_in_heading and not ends_heading(line, found)
     if is_in_heading and directive_in(line) is some(directive) {
       apply(edit found, directive)
