@@ -31,6 +31,10 @@ test "spaces that wrap don't make an empty line" {
   expect lines(song_of("four     \nfive"), 4) == ["four", "five"]
 }
 
+test "an indented line that has to wrap doesn't get an empty line above it" {
+  expect lines(song_of("one\n  春が来た春が来た"), 12) == ["one", "  春が来た春", "  が来た"]
+}
+
 fn pages(notation: Str) -> List<List<Text>> {
   lines(song_of(notation), 72).split_where(line => line == page_break).map(page => copy page)
 }
