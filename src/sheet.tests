@@ -106,3 +106,29 @@ test "on every page, each chord is over its letter, and the pages hold the whole
     expect if is_chord_line(line) { not line.has(' ') } else { unicode.grapheme_count(line) == 1 }
   }
 }
+
+type Line = List<Piece> where it.size <= 12
+type Lines = List<Line> where it.size <= 8
+
+test "the sheet has an empty line wherever the song has one, and nowhere else" (
+  typed: Lines,
+  width: Columns,
+) {
+  cells = (typed.map(line => cells_from_pieces(line)) + [cells_from("end")]).join([:line_end])
+  song = Song { title: "x", cells }
+  printed = lines(song, width).filter(line => line != page_break)
+  heading_end = printed.find("") else panic("a gap follows the heading")
+  var verses = List<reader.Reading>(), start = heading_end + 1
+  for at in heading_end + 1..=printed.size {
+    if at < printed.size and not ends_verse(printed, at) { continue }
+    verses.push(reader.read_lines(printed[start..at]))
+    start = at + 1
+  }
+
+  expected = cells
+    .split_where(cell => cell is :line_end)
+    .map(line => copy line)
+    .split_where(line => line.all(cell => cell is :letter(" ", none)))
+    .map(verse => reader.reading_of(verse.join([]), " "))
+  expect verses == expected
+}
