@@ -76,7 +76,7 @@ pub fn rows_of(cells: [Cell], width: Int) -> List<Row> {
   }
 }
 
-pub fn starts_line(cells: [Cell], at: Size) -> Bool { at == 0 or cells[at - 1] is :line_end }
+fn starts_line(cells: [Cell], at: Size) -> Bool { at == 0 or cells[at - 1] is :line_end }
 
 fn next_start(cells: [Cell], row: Row) -> Int {
   // Nothing but a line's end falls between two rows.

@@ -1,5 +1,5 @@
 // The printable text sheet.
-import ./layout
+import ./layout { Row }
 import ./lyric { Cell }
 import ./song { Song }
 
@@ -14,6 +14,11 @@ pub const page_break = "\x0c"
 
 // The lines of one row, which have to stay on the same page.
 data Block { chords: Text? = none, words: Text = "" }
+
+fn Block.of(row: Row, cells: [Cell]) -> Block {
+  chords = if row.has_chords(cells) { some(row.chord_line(cells)) } else { none }
+  Block { chords, words: row.word_line(cells) }
+}
 
 fn Block.height(self) -> Size {
   if @chords is none { 1 } else { 2 }
@@ -50,15 +55,12 @@ pub fn lines(song: Song, width: Width) -> List<Text> {
 
 fn blocks_of(cells: [Cell], width: Width) -> List<Block> {
   var blocks = List<Block>()
-  for row in layout.rows_of(cells, width) {
-    words = row.word_line(cells)
-    if row.has_chords(cells) {
-      blocks.push(Block { chords: row.chord_line(cells), words })
-    } else if not words.is_empty() or layout.starts_line(cells, row.start) {
-      // Spaces that have wrapped by themselves are left out, or they'd look like the end of a
-      // verse.
-      blocks.push(Block { words })
-    }
+  for line in cells.split_where(cell => cell is :line_end) {
+    // A row of just spaces is left out, or it would look like the end of a verse.
+    printed = layout.rows_of(line, width)
+      .map(row => Block.of(row, line))
+      .filter(block => not block.is_gap())
+    if printed.is_empty() { blocks.push(Block {}) } else { blocks.append(printed) }
   }
 
   blocks
