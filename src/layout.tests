@@ -31,6 +31,18 @@ test "a word with two close chords is spread with hyphens" {
   ]
 }
 
+test "a word is still one word when a syllable is held through several chords" {
+  expect drawn("Glo[G]_[Em]_[C]ria") == [
+    "   G Em C",
+    "Glo-----ria",
+  ]
+}
+
+test "spaces from a web page part words as others do" {
+  expect drawn("[Cmaj7]I\u{a0}[G]am") == ["Cmaj7 G", "I\u{a0}    am"]
+  expect drawn("sailing\u{2003}home", 10) == ["sailing", "  home"]
+}
+
 test "wide letters take two columns, and accents take none" {
   expect drawn("歌e\u{301}[G]歌[Bbm]歌[C]歌") == ["   G Bbm C", "歌e\u{301}歌歌  歌"]
 }
