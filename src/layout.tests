@@ -89,6 +89,42 @@ test "in the text, every chord is over its letter, and every letter is there" (
   expect reader.read_lines(lines) == reader.reading_of(cells, " ")
 }
 
+table WordPart | notation: Str {
+  letter       | "a"
+  chord        | "[Am7]o"
+  waiting      | "[D7]_"
+  invisible    | "\u{2060}"
+}
+
+// What comes after a word. A no-break space keeps one more word with it.
+table Gap        | notation: Str {
+  space          | " "
+  chord_on_space | "[Am7] "
+  em_space       | "\u{2003}"
+  wide_space     | "\u{3000}"
+  no_break       | "\u{a0}[G]i "
+}
+
+type Word = List<WordPart> where it.size <= 5
+type RoomForAWord = Int where 30 <= it <= 50
+
+test "spreading and wrapping leave each word whole, with hyphens only inside it" (
+  words: List<(Word, Gap)>,
+  width: RoomForAWord,
+) {
+  cells = cells_from(
+    words.map(((word, gap)) => word.map(part => part.notation).join("") + gap.notation).join("")
+  )
+  typed = cells.map(cell => if cell is :letter(text, _) { text[..] } else { "" }).join("")
+  printed = rows_of(cells, width).map(row => row.word_line(cells)).join("\n")
+  expect visible_words(printed.replace("-", "")) == visible_words(typed)
+  expect visible_words(printed).all(word => word.trim_chars("-") == word)
+}
+
+fn visible_words(text: Str) -> List<Text> {
+  unicode.words(text.replace("\u{2060}", "")).map(word => copy word)
+}
+
 // Pasting or erasing can leave any of these side by side, each in a cell of its own.
 table Joiner | text: Str {
   letter     | "e"
