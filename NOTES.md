@@ -32,7 +32,8 @@
 - The capo advice covers frets 0 to 11. It ignores bass notes, and treats spellings such as A#m6 and Bbmin6, or Cmaj9 and CΔ9, as one chord. Until the user changes the list, she's taken to know twelve open chords.
 
 ### The sheet
-- A word with two close chords is spread with hyphens. The rest of a wrapped line is indented by two columns.
+- A word with two close chords is spread with hyphens, and so is one that has a waiting chord inside it. Wide letters, as in Chinese, are spread with spaces.
+- A line wraps at any kind of space but a no-break one. The rest of a wrapped line is indented by two columns.
 - The sheet is 72 columns wide, unless that's changed for this run. A form feed ends each page at 60 lines or fewer, between verses if one ends in the page's lower half.
 - Writing the sheet replaces any earlier one of that name.
 

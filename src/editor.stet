@@ -133,10 +133,10 @@ pub fn Editor.type_char(edit self, char: Char) {
   if lyric.extend_letter(edit @song.cells, @cursor, char) { return }
   can_be_sung = unicode.is_letter(char) or unicode.is_digit(char)
   lyric.add_letter(edit @song.cells, @cursor, "{char}", can_be_sung and not @word_has_chord)
-  word_has_chord = char != ' ' and (@word_has_chord or @chord_at_cursor() is not none)
+  word_has_chord = not lyric.ends_word(char) and (@word_has_chord or @chord_at_cursor() is not none)
   @place_cursor(@cursor + 1)
   @word_has_chord = word_has_chord
-  if char != ' ' { @run = :typing }
+  if not lyric.ends_word(char) { @run = :typing }
 }
 
 // The cells take the place of any selection, and of its chords.

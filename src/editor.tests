@@ -44,8 +44,9 @@ test "a word that's erased and retyped keeps its chord, whichever key erased it"
 test "when a line is rewritten, each new word takes one chord" {
   var editor = editing("[G]one [C]two [D]six|")
   for _ in 0..11 { editor.backspace() }
-  editor.type_text("here we")
-  expect editor.shown() == "[G]here [C]we|[D]_"
+  space = each(" ", "\u{3000}")
+  editor.type_text("here{space}we")
+  expect editor.shown() == "[G]here{space}[C]we|[D]_"
 }
 
 test "a slip is mended in a word that has two chords" {

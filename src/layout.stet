@@ -26,9 +26,10 @@ fn chord_width(cell: Cell) -> Size {
   if cell.chord() is some(chord) { unicode.display_width(chord.name()) } else { 0 }
 }
 
-// How many columns a cell prints on. A space prints nothing, so it may hang over the margin.
+// How many columns a cell prints on. A space prints nothing, so one column of it may hang over the
+// margin.
 fn ink_width(cell: Cell) -> Size {
-  max(chord_width(cell), if cell.is_space() { 0 } else { letter_width(cell) })
+  max(chord_width(cell), letter_width(cell) - if cell.is_space() { 1 } else { 0 })
 }
 
 // Letters don't overlap, chords have a space between them, and nothing crosses the margin unless
@@ -157,17 +158,22 @@ pub fn Row.chord_line(self, cells: [Cell]) -> Text {
 
 // Where a word has been spread to make room for its chords, hyphens hold it together.
 pub fn Row.word_line(self, cells: [Cell]) -> Text {
-  var line = "", used = 0
+  var line = "", used = 0, is_in_word = false
   for i, cell in cells[@start..@end()] {
-    is_in_word = i > 0 and takes_hyphen(cells[@start + i - 1]) and takes_hyphen(cell)
-    line.add((if is_in_word { "-" } else { " " }).repeat(@columns[i] - used))
-    letter = if cell is :letter(text, _) { text[..] } else { " " }
+    :letter(letter, _) = cell else continue
+    width = unicode.display_width(letter)
+    if width > 0 {
+      filler = if is_in_word and takes_hyphen(letter) { "-" } else { " " }
+      line.add(filler.repeat(@columns[i] - used))
+      used = @columns[i] + width
+      is_in_word = takes_hyphen(letter)
+    }
+
     if not keeps_widths(line, letter) { line.add(zero_width_space) }
     line.add(letter)
-    used = @columns[i] + letter_width(cell)
   }
 
-  line.trim_end()
+  unicode.split_suffix_where(line, char => char.is_space()).0
 }
 
 // An edit can bring together two letters that print as one, such as the halves of an emoji. This is
@@ -180,8 +186,8 @@ pub fn keeps_widths(line: Str, letter: Str) -> Bool {
 }
 
 // Scripts with wide letters, such as Chinese, aren't hyphenated.
-fn takes_hyphen(cell: Cell) -> Bool {
-  cell is :letter(_, _) and not cell.is_space() and letter_width(cell) == 1
+fn takes_hyphen(letter: Str) -> Bool {
+  not letter.is_blank() and unicode.display_width(letter) == 1
 }
 
 // The index of the row that shows the position `at`, which may be the end of a line.

@@ -18,7 +18,17 @@ pub fn Cell.chord(self) -> Chord? {
   }
 }
 
-pub fn Cell.is_space(self) -> Bool { self is :letter(" ", _) }
+pub fn Cell.is_space(self) -> Bool {
+  self is :letter(text, _)
+    and text.bytes.decode_char(0) is some((char, size))
+    and size == text.size
+    and ends_word(char)
+}
+
+// Any space does, but a no-break one.
+pub fn ends_word(char: Char) -> Bool {
+  char.is_space() and char is not '\u{a0}' | '\u{2007}' | '\u{202f}'
+}
 
 // A byte-order mark can't be a letter, since it would be lost from the start of the song's file.
 pub fn is_printable(char: Char) -> Bool { not char.is_unsafe_to_print() and char != '\u{feff}' }

@@ -8,12 +8,13 @@ pub data Reading { chords: List<(Text, Text)> = [], words: Text = "" }
 
 pub fn is_chord_line(line: Str) -> Bool { line.trim_start().get(0) is some('A'..='G') }
 
-// The character of `line` that's printed from `column` on, or a space if there's none.
+// The character of `line` that's printed from `column` on, or a space if there's none. A hyphen
+// only fills the room in a word, which may be a waiting chord's.
 fn letter_at(line: Str, column: Int) -> Text {
   var at = 0
   for each in unicode.graphemes(line) {
     width = unicode.display_width(each)
-    if at == column and width > 0 { return each }
+    if at == column and width > 0 and each != "-" { return each }
     at += width
   }
 

@@ -25,7 +25,7 @@ fn Block.height(self) -> Size {
 }
 
 // The words under a line of chords alone are blank too, but they don't end a verse.
-fn Block.is_gap(self) -> Bool { @chords is none and @words.is_empty() }
+fn Block.is_gap(self) -> Bool { @chords is none and @words.is_blank() }
 
 pub fn text(song: Song, width: Width) -> Text {
   lines(song, width).map(line => "{line}\n").join("")

@@ -46,7 +46,8 @@ test "a page never ends between chords and their words" {
 }
 
 test "a verse that would cross the end of a page starts the next one" {
-  found = pages("{"[G]la\n".repeat(4)}\n".repeat(7))
+  gap = each("", "\u{a0}", "\u{200b}")
+  found = pages("{"[G]la\n".repeat(4)}{gap}\n".repeat(7))
   expect found.map(page => page.count(line => line == "la")) == [24, 4]
 }
 
