@@ -92,6 +92,23 @@ test "a mark that's pasted after a letter is shown on it, and moves no chord" {
   expect user.sees("  C   G\n  e\u{301} ❤ b c\n")
 }
 
+test "a chord goes on the letter that the cursor shows, and not on something invisible before it" {
+  var user = Typist("\u{200b}word")
+  user.press("{ctrl('k')}G\r")
+  expect user.lyric() == "\u{200b}[G]word"
+  user.press("{home}{ctrl('k')}")
+  expect user.sees("Replace G with")
+  user.press(escape)
+  user.press(ctrl('d'))
+  expect user.lyric() == "\u{200b}word"
+}
+
+test "the cursor passes a letter and its pasted accent in one step" {
+  var user = Typist("es")
+  user.press("{right}\x1b[200~\u{301}\x1b[201~{left}<{right}>")
+  expect user.lyric() == "<e\u{301}>s"
+}
+
 test "Ctrl-Z undoes, and Ctrl-Y redoes" {
   var user = Typist("[G]la")
   user.press("{ctrl('d')}{ctrl('z')}{ctrl('z')}")
