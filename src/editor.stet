@@ -225,6 +225,7 @@ pub fn Editor.chord_at_cursor(self) -> Chord? { (try @song.cells.get(@cursor)).c
 pub fn Editor.pin(edit self, chord: Chord) {
   claim is_pinned(old @song.cells, @song.cells, old @cursor, chord)
   claim same_details(@song, old @song) and @chord_at_cursor() == chord
+  claim @song.cells[@cursor].chord() == chord and layout.letter_width(@song.cells[@cursor]) > 0
 
   @begin_edit()
   lyric.pin(edit @song.cells, @cursor, chord)

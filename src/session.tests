@@ -7,44 +7,47 @@ import ./song { Song }
 import ./song_file
 import ./typist { Typist, ctrl }
 
-table Stroke  | keys: Str {
-  letter      | "a"
-  space       | " "
-  wide        | "歌"
-  accent      | "\u{301}"
-  bracket     | "["
-  enter       | "\r"
-  backspace   | "\x7f"
-  delete      | "\x1b[3~"
-  left        | "\x1b[D"
-  right       | "\x1b[C"
-  up          | "\x1b[A"
-  down        | "\x1b[B"
-  end         | "\x1b[F"
-  page_down   | "\x1b[6~"
-  next_chord  | "\t"
-  select_left | "\x1b[1;6D"
-  select_down | "\x1b[1;2B"
-  click       | "\x1b[<0;6;3M"
-  drag        | "\x1b[<32;1;1M"
-  pin         | "\x0bF#m7\r"
-  unpin       | "\x04"
-  copy_line   | "\x03"
-  cut         | "\x18"
-  paste       | "\x16"
-  paste_text  | "\x1b[200~[D]o\rh\x1b[201~"
-  undo        | "\x1a"
-  redo        | "\x19"
-  transpose   | "\x14\x1b[A\r"
-  capo        | "\x0f\r"
-  title       | "\x05T\r"
-  state_key   | "\x05\t\x15Gb\r"
-  preview     | "\x10\r"
+table Stroke       | keys: Str {
+  letter           | "a"
+  space            | " "
+  wide             | "歌"
+  accent           | "\u{301}"
+  invisible        | "\u{200b}"
+  invisible_letter | "\u{1160}"
+  paste_invisible  | "\x1b[200~[D]\u{200b}o\x1b[201~"
+  bracket          | "["
+  enter            | "\r"
+  backspace        | "\x7f"
+  delete           | "\x1b[3~"
+  left             | "\x1b[D"
+  right            | "\x1b[C"
+  up               | "\x1b[A"
+  down             | "\x1b[B"
+  end              | "\x1b[F"
+  page_down        | "\x1b[6~"
+  next_chord       | "\t"
+  select_left      | "\x1b[1;6D"
+  select_down      | "\x1b[1;2B"
+  click            | "\x1b[<0;6;3M"
+  drag             | "\x1b[<32;1;1M"
+  pin              | "\x0bF#m7\r"
+  unpin            | "\x04"
+  copy_line        | "\x03"
+  cut              | "\x18"
+  paste            | "\x16"
+  paste_text       | "\x1b[200~[D]o\rh\x1b[201~"
+  undo             | "\x1a"
+  redo             | "\x19"
+  transpose        | "\x14\x1b[A\r"
+  capo             | "\x0f\r"
+  title            | "\x05T\r"
+  state_key        | "\x05\t\x15Gb\r"
+  preview          | "\x10\r"
 }
 
 type Side = Int where 1 <= it <= 40
 
-test "whatever is typed, in any window, can be undone and redone" (
+test "whatever is typed, in any window, leaves chords on letters that are seen, and can be undone and redone" (
   pieces: List<Piece>,
   strokes: List<Stroke>,
   size: (Side, Side),
@@ -55,6 +58,9 @@ test "whatever is typed, in any window, can be undone and redone" (
   for stroke in strokes {
     user.press(stroke.keys)
     expect user.app.mode is :writing
+    expect not user.app.editor.song.cells.any(
+      cell => cell is :letter(text, some(_)) and unicode.display_width(text) == 0
+    )
     expect user.app.editor.selection().1 <= user.app.editor.song.cells.size
   }
 
