@@ -16,11 +16,12 @@
 ### Editing
 - A waiting chord goes over the next letter or digit that's typed in front of it, and each word that's typed takes only one.
 - A chord that's pinned at the end of a line waits there, and is printed after the words. That's how to write a line of chords alone.
+- Left and Right pass over a character that takes no column, such as a zero-width space, and a chord that's put on one goes to the next letter.
 - Backspace removes a waiting chord that's just behind the cursor. Delete passes over waiting chords, unless no letter follows on the line.
 - Typing over a selection keeps its chords waiting. Erasing it, cutting it or pasting over it removes them.
 - Pasted chords are the ones that were copied, even if the key has changed since.
 - A tab becomes a space, and other control characters are left out, whether they're pasted or read from the file.
-- Two letters that pasting or erasing brings together, such as a letter and an accent, stay two for the cursor until the song is next opened. If joining them would change their width, the sheet has a zero-width space between them.
+- Two letters that pasting or erasing brings together, such as a letter and an accent, are erased one at a time until the song is next opened. If joining them would change their width, the sheet has a zero-width space between them.
 - Ctrl-Z backs out of a prompt or a dialog. Ctrl-C there saves the song and exits with 130.
 
 ### Chords and keys

@@ -54,7 +54,7 @@ pub fn App.new(take song: Song) -> App { App { editor: Editor.new(song) } }
 // Pins the chord called `name` at the cursor. If there's no such chord, the user can mend the name.
 pub fn App.pin_named(edit self, name: Str) {
   claim if not name.is_blank() and Chord.parse(name.trim()) is some(chord) {
-    is_pinned(old @editor.song.cells, @editor.song.cells, old @editor.cursor, chord)
+    is_pinned(old @editor.song.cells, @editor.song.cells, old @editor.under_cursor(), chord)
   } else {
     @editor.song == old @editor.song
   }

@@ -131,9 +131,10 @@ pub fn Editor.type_char(edit self, char: Char) {
   }
 
   if lyric.extend_letter(edit @song.cells, @cursor, char) { return }
-  can_be_sung = unicode.is_letter(char) or unicode.is_digit(char)
+  can_be_sung = (unicode.is_letter(char) or unicode.is_digit(char)) and unicode.char_width(char) > 0
   lyric.add_letter(edit @song.cells, @cursor, "{char}", can_be_sung and not @word_has_chord)
-  word_has_chord = not lyric.ends_word(char) and (@word_has_chord or @chord_at_cursor() is not none)
+  word_has_chord =
+    not lyric.ends_word(char) and (@word_has_chord or @song.cells[@cursor].chord() is not none)
   @place_cursor(@cursor + 1)
   @word_has_chord = word_has_chord
   if not lyric.ends_word(char) { @run = :typing }
@@ -220,33 +221,36 @@ fn erase_cell(edit cells: List<Cell>, at: Size) {
   }
 }
 
-pub fn Editor.chord_at_cursor(self) -> Chord? { (try @song.cells.get(@cursor)).chord() }
+// The position of what the cursor is seen to be on, which is where a chord goes.
+pub fn Editor.under_cursor(self) -> Size { lyric.visible_from(@song.cells, @cursor) }
+
+pub fn Editor.chord_at_cursor(self) -> Chord? { (try @song.cells.get(@under_cursor())).chord() }
 
 pub fn Editor.pin(edit self, chord: Chord) {
-  claim is_pinned(old @song.cells, @song.cells, old @cursor, chord)
+  claim is_pinned(old @song.cells, @song.cells, old @under_cursor(), chord)
   claim same_details(@song, old @song) and @chord_at_cursor() == chord
   claim @song.cells[@cursor].chord() == chord and layout.letter_width(@song.cells[@cursor]) > 0
 
   @begin_edit()
+  @place_cursor(@under_cursor())
   lyric.pin(edit @song.cells, @cursor, chord)
-  @place_cursor(@cursor)
 }
 
 // Removes the chords in the selection, or else the one at the cursor.
 pub fn Editor.unpin(edit self) {
   spec was = old @song.cells
-  spec start = old @selection().0
-  spec end = old @selection().1
-  claim if start == end and start >= was.size {
+  spec start = if old @has_selection() { old @selection().0 } else { old @under_cursor() }
+  spec end = if old @has_selection() { old @selection().1 } else { start + 1 }
+  claim if not old @has_selection() and start == was.size {
     @song.cells == was
   } else {
-    is_unpinned(was, @song.cells, start, max(end, start + 1))
+    is_unpinned(was, @song.cells, start, end)
   }
 
   claim same_details(@song, old @song)
 
   if not @has_selection() and @chord_at_cursor() is none { return }
-  (from, to) = if @has_selection() { @selection() } else { (@cursor, @cursor + 1) }
+  (from, to) = if @has_selection() { @selection() } else { (@under_cursor(), @under_cursor() + 1) }
   @begin_edit()
   lyric.unpin(edit @song.cells, from, to)
   @place_cursor(from)

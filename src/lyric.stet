@@ -25,9 +25,14 @@ pub fn Cell.is_space(self) -> Bool {
     and ends_word(char)
 }
 
-// Any space does, but a no-break one.
+// Every kind of space ends a word, except a no-break one.
 pub fn ends_word(char: Char) -> Bool {
   char.is_space() and char is not '\u{a0}' | '\u{2007}' | '\u{202f}'
+}
+
+// Pasted words may hold a letter that takes no column, such as a zero-width space or a lone accent.
+pub fn Cell.is_invisible(self) -> Bool {
+  self is :letter(text, _) and unicode.display_width(text) == 0
 }
 
 // A byte-order mark can't be a letter, since it would be lost from the start of the song's file.
@@ -62,6 +67,18 @@ pub fn line_start(cells: [Cell], at: Size) -> Size {
 // Where that line's `line_end` is, or the end of the lyric for the last line.
 pub fn line_end(cells: [Cell], at: Size) -> Size {
   if cells[at..].find_where(cell => cell is :line_end) is some(n) { at + n } else { cells.size }
+}
+
+// The position of what a cursor at `at` is seen to be on.
+pub fn visible_from(cells: [Cell], at: Size) -> Size {
+  claim at <= result <= cells.size and cells[at..result].all(cell => cell.is_invisible())
+  claim result == cells.size or not cells[result].is_invisible()
+
+  if cells[at..].find_where(cell => not cell.is_invisible()) is some(n) {
+    at + n
+  } else {
+    cells.size
+  }
 }
 
 // Every letter before `from`, and from `to` on, is still there in order, under the chord it had.
@@ -170,7 +187,7 @@ pub fn extend_letter(edit cells: List<Cell>, at: Size, char: Char) -> Bool {
 // Puts a chord over the cell at `at`, in place of any that it has. At the end of a line, the chord
 // waits for a letter.
 pub fn pin(edit cells: List<Cell>, at: Size, chord: Chord) {
-  require at <= cells.size
+  require at == cells.size or (at < cells.size and not cells[at].is_invisible())
   claim cells[at].chord() == chord
   claim is_pinned(old cells, cells, at, chord)
   claim words_in(cells) == words_in(old cells)

@@ -18,8 +18,8 @@ pub fn Motion.from(self, cells: [Cell], at: Size) -> Size {
   require at <= cells.size
 
   match self {
-    :left => max(at - 1, 0)
-    :right => min(at + 1, cells.size)
+    :left => last_before(at, i => not cells[i].is_invisible()) else 0
+    :right => lyric.visible_from(cells, min(lyric.visible_from(cells, at) + 1, cells.size))
     :word_left => last_before(at, i => starts_word(cells, i)) else 0
     :word_right => first_after(at, cells.size, i => starts_word(cells, i)) else cells.size
     :line_start => lyric.line_start(cells, at)

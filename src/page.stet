@@ -137,9 +137,9 @@ fn draw(edit frame: Frame, edit app: App, width: Size) {
 // Draws the row's words on `line`, and its chords above them.
 fn draw_row(edit frame: Frame, line: Int, row: Row, app: App) {
   cells = app.editor.song.cells
-  cursor = app.editor.cursor
   (from, to) = if app.mode is :naming_chord(_) {
-    (cursor, cursor + 1)
+    at = app.editor.under_cursor()
+    (at, at + 1)
   } else {
     app.editor.selection()
   }

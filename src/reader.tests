@@ -21,11 +21,16 @@ fn letter_at(line: Str, column: Int) -> Text {
   " "
 }
 
+// Leaves out spaces, and characters that are never drawn.
+fn as_seen(text: Str) -> Text {
+  unicode.split_where(text, char => char == ' ' or unicode.is_default_ignorable(char)).join("")
+}
+
 pub fn read_lines(lines: [Text]) -> Reading {
   var reading = Reading {}
   for at, line in lines {
     if not is_chord_line(line) {
-      reading.words.add(line.replace(" ", "").replace("-", ""))
+      reading.words.add(as_seen(line).replace("-", ""))
       continue
     }
 
@@ -51,7 +56,7 @@ pub fn reading_of(cells: [Cell], blank: Str) -> Reading {
     }
 
     if cell.chord() is some(chord) { reading.chords.push((chord.name(), letter)) }
-    if letter != " " { reading.words.add(letter) }
+    reading.words.add(as_seen(letter))
   }
 
   reading

@@ -161,7 +161,8 @@ test "a window shows whole rows of any song, each chord over its letter, and the
   for (stroke, columns, rows) in steps {
     // An accent with no letter has no column to be read from, so it has a test of its own.
     behind = user.app.editor.song.cells.get(user.app.editor.selection().0 - 1)
-    has_letter = behind is some(:letter(text, _)) and text != " "
+    has_letter =
+      behind is some(:letter(text, _)) and text != " " and unicode.display_width(text) > 0
     if stroke is not :accent or has_letter { user.press(stroke.keys) }
     user.session.resize((columns, rows))
     shown = page_lines(edit user)

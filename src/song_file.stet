@@ -106,7 +106,9 @@ pub fn read_cells(text: Str) -> List<Cell> {
 fn add_run(edit cells: List<Cell>, chord: Chord?, words: Str) {
   start = cells.size
   cells.append(lyric.cells_of(words))
-  if chord is some(first) { lyric.pin(edit cells, start, first) }
+  if chord is some(first) {
+    lyric.pin(edit cells, lyric.visible_from(cells, start), first)
+  }
 }
 
 pub fn write(source: Song) -> Text {

@@ -88,7 +88,7 @@ fn commands(edit app: App) {
 }
 
 fn cursor_hint(app: App) -> Text {
-  some(:waiting(chord)) = app.editor.song.cells.get(app.editor.cursor) else return ""
+  some(:waiting(chord)) = app.editor.song.cells.get(app.editor.under_cursor()) else return ""
   "{chord.name()} has no letter. It goes over the next word typed here, or Ctrl-D removes it."
 }
 
