@@ -212,6 +212,19 @@ test "Ctrl-P writes the sheet to a text file, or says why it can't" with scenari
   })
 }
 
+fn write_sheet_of(file_name: Str) {
+  process = open(file_name)
+  press(process, "{file_name}{ctrl('p')}\r", "Wrote")
+  expect quit(process) == 0
+}
+
+test "a full stop in a song's name doesn't cut its sheet's name short" with scenarios {
+  on_machine(() => {
+    write_sheet_of("St.James")
+    expect read_file("St.James.sheet.txt") == "St.James\n"
+  })
+}
+
 test "a file that isn't text is refused" with scenarios {
   on_machine(() => {
     write_file("song.cho", [0xff, 0xfe])
