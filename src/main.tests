@@ -212,16 +212,29 @@ test "Ctrl-P writes the sheet to a text file, or says why it can't" with scenari
   })
 }
 
-fn write_sheet_of(file_name: Str) {
+// Types the song's name as its words, and returns the name of the sheet that it says it wrote.
+fn write_sheet_of(file_name: Str) -> Text {
   process = open(file_name)
   press(process, "{file_name}{ctrl('p')}\r", "Wrote")
+  notice = copy (screen(process).cut_text("Wrote ").1 else panic("it was just seen"))
   expect quit(process) == 0
+  notice.cut_text(". Print").0
 }
 
 test "a full stop in a song's name doesn't cut its sheet's name short" with scenarios {
   on_machine(() => {
-    write_sheet_of("St.James")
+    expect write_sheet_of("St.James") == "St.James.sheet.txt"
     expect read_file("St.James.sheet.txt") == "St.James\n"
+  })
+}
+
+test "songs with like names keep their own sheets, and no sheet replaces a song" with scenarios {
+  on_machine(() => {
+    names = "a.cho a.txt a.1 a.2 a.1.txt a.3.cho a.4.cho .a .b b.sheet.txt".words().list()
+    sheets = names.map(name => write_sheet_of(name))
+    for i, name in names {
+      expect read_file(sheets[i]) == "{name}\n" and read_file(name) == "{name}\n"
+    }
   })
 }
 
