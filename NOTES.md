@@ -36,7 +36,7 @@
 - A word with two close chords is spread with hyphens, and so is one that has a waiting chord inside it. Wide letters, as in Chinese, are spread with spaces.
 - A line wraps at any kind of space but a no-break one. The rest of a wrapped line is indented by two columns.
 - The sheet is 72 columns wide, unless that's changed for this run. A form feed ends each page at 60 lines or fewer, between verses if one ends in the page's lower half.
-- Writing the sheet replaces any earlier one of that name.
+- The sheet is named as the song's file is, less any .cho, with .sheet.txt added. Writing it replaces any earlier one of that name.
 
 ### Files
 - The song is saved within about a second of a change, and on the way out. Opening it changes nothing.

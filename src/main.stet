@@ -45,10 +45,11 @@ fn save_song(path: Path, edit state: State, may_overwrite: Bool) {
 }
 
 // The sheet of grace.cho is grace.sheet.txt, so it can't replace the song or a grace.txt of hers.
+// Any other ending stays, since it may be all that tells two songs apart.
 fn write_sheet(song_path: Path, edit app: App) {
   path_text = song_path.display()
   file_name = path_text.cut_last('/').1 else path_text
-  stem = file_name.cut_last('.').0
+  stem = file_name.trim_suffix(".cho")
   io.save("./{stem}.sheet.txt", sheet.text(app.editor.song, app.sheet_width)) catch e {
     app.notice = "The sheet wasn't written: {e.unquoted()}"
     return
