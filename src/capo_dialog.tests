@@ -29,6 +29,13 @@ test "the advice follows the chords that are typed" {
   expect user.app.editor.song.capo == 1
 }
 
+test "Ctrl-Z brings back a list of chords that was wiped by mistake" {
+  var user = Typist(in_b_flat)
+  user.app.known_chords = "G C D Em"
+  user.press("{ctrl('o')}{ctrl('u')}{ctrl('z')}")
+  expect user.app.known_chords == "G C D Em"
+}
+
 test "another position can be picked, and the capo can be taken off again" {
   var user = Typist(in_b_flat)
   user.press("{ctrl('o')}{down}{down}\r")
