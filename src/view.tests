@@ -156,3 +156,27 @@ test "Ctrl-Z backs out of a prompt or a dialog" {
   user.press("{ctrl(each('k', 't'))}{ctrl('z')}")
   expect user.app.mode is :writing and user.lyric() == "[G]la"
 }
+
+table DialogKey | keys: Str {
+  letter        | "A"
+  backspace     | "\x7f"
+  wipe          | "\x15"
+  next_field    | "\t"
+  up            | "\x1b[A"
+  down          | "\x1b[B"
+  left          | "\x1b[D"
+}
+
+type DialogKeys = List<DialogKey> where it.size <= 6
+
+test "whatever is typed in any dialog, Ctrl-Z leaves all that's saved as it was" (
+  keys: DialogKeys,
+) {
+  var user = Typist("[G]la")
+  before = copy user.app
+  for letter in "ktoepg".bytes {
+    user.press("{ctrl(letter)}{keys.map(key => key.keys).join("")}{ctrl('z')}")
+    expect user.app.mode is :writing and user.app.editor.song == before.editor.song
+    expect user.app.known_chords == before.known_chords
+  }
+}
