@@ -22,7 +22,7 @@
 - Pasted chords are the ones that were copied, even if the key has changed since.
 - A tab becomes a space, and other control characters are left out, whether they're pasted or read from the file.
 - Two letters that pasting or erasing brings together, such as a letter and an accent, are erased one at a time until the song is next opened. If joining them would change their width, the sheet has a zero-width space between them.
-- Ctrl-Z backs out of a prompt or a dialog. Ctrl-C there saves the song and exits with 130.
+- Ctrl-Z backs out of a prompt or a dialog, and drops what was typed there. So does Esc, except that it keeps the list of known chords. Ctrl-C there saves the song and exits with 130.
 
 ### Chords and keys
 - A chord is a root from A to G, with at most one # or b, then a quality made of the usual words and numbers, and perhaps a bass note. Anything else, such as N.C., is refused.

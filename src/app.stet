@@ -15,8 +15,9 @@ pub type Mode =
   | naming_chord(Text)
   // The selected row of the list of keys.
   | choosing_key(Size)
-  // The fret that the user has moved to, or none while the selection follows the best one.
-  | choosing_capo(Fret?)
+  // The fret that the user has moved to, or none while the selection follows the best one, and the
+  // chords that she knew when the dialog opened.
+  | choosing_capo(picked: Fret?, known_before: Text)
   | editing_details(title: Text, key_name: Text)
   | previewing_sheet
   | reading_help
@@ -50,6 +51,12 @@ pub data App {
 }
 
 pub fn App.new(take song: Song) -> App { App { editor: Editor.new(song) } }
+
+// Closes the prompt or the dialog, and drops what was typed in it.
+pub fn App.back_out(edit self) {
+  if @mode is :choosing_capo(_, known_before) { @known_chords = known_before }
+  @mode = :writing
+}
 
 // Pins the chord called `name` at the cursor. If there's no such chord, the user can mend the name.
 pub fn App.pin_named(edit self, name: Str) {

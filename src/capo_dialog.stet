@@ -17,7 +17,7 @@ pub fn open(edit app: App) {
   if app.editor.song.chords().is_empty() {
     app.notice = "There are no chords to fit a capo to yet. Ctrl-K adds one."
   } else {
-    app.mode = :choosing_capo(none)
+    app.mode = :choosing_capo(none, app.known_chords)
   }
 }
 
@@ -54,8 +54,8 @@ pub fn show(edit app: App, picked: Fret?) {
       },
     )
 
-    if choice != selected { app.mode = :choosing_capo(Fret(choice)) }
-    if ui.has_changed("known", app.known_chords) { app.mode = :choosing_capo(none) }
+    if choice != selected { pick(edit app, Fret(choice)) }
+    if ui.has_changed("known", app.known_chords) { pick(edit app, none) }
     ui.label("")
     hints.show([
       ("Type", "your chords"),
@@ -69,6 +69,10 @@ pub fn show(edit app: App, picked: Fret?) {
       app.mode = :writing
     }
   })
+}
+
+fn pick(edit app: App, fret: Fret?) {
+  if edit app.mode is :choosing_capo(picked, _) { picked = fret }
 }
 
 fn chord_list(song: Song, known: [Shape]) {

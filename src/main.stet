@@ -109,7 +109,7 @@ fn edit_song(path: Path, sheet_width: sheet.Width) -> ui.Ending {
       view.show(edit draft.app)
       serve_request(path, edit draft)
       keep_saved(path, edit draft)
-      if draft.app.mode is not :choosing_capo(_) { remember_known_chords(edit draft) }
+      if draft.app.mode is not :choosing_capo(_, _) { remember_known_chords(edit draft) }
     })
   }) catch e {
     save_at_end(path, edit state)

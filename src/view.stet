@@ -23,7 +23,7 @@ pub fn show(edit app: App) {
       :key(:char('q'), :ctrl) => ui.quit()
       :key(:char('s'), :ctrl) => app.request = :save
       // Left alone, this would suspend the program, which isn't what someone who's undoing means.
-      :key(:char('z'), :ctrl) if app.mode is not :writing => app.mode = :writing
+      :key(:char('z'), :ctrl) if app.mode is not :writing => app.back_out()
       else => return false
     }
 
@@ -37,7 +37,7 @@ pub fn show(edit app: App) {
     :writing => commands(edit app)
     :naming_chord(_) => chord_prompt(edit app)
     :choosing_key(selected) => key_dialog.show(edit app, selected)
-    :choosing_capo(picked) => capo_dialog.show(edit app, picked)
+    :choosing_capo(picked, _) => capo_dialog.show(edit app, picked)
     :editing_details(_, _) => details_dialog.show(edit app)
     :previewing_sheet => sheet_dialog.show(edit app)
     :reading_help => help_dialog.show(edit app)
