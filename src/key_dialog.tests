@@ -23,6 +23,12 @@ test "every row shifts the song as far as it says, into the key that it names" {
   expect user.app.editor.song == after and user.sees("Key of {key}\n")
 }
 
+test "in a short window, the list scrolls to the key that's selected" {
+  var user = Typist("[Bb]one", (50, 12))
+  user.press("{ctrl('t')}{down.repeat(5)}")
+  expect user.sees("F    down 5")
+}
+
 test "Esc leaves the key as it was, and typing in the list doesn't reach the words" {
   var user = Typist("[G]one")
   user.press("{ctrl('t')}x{down}{escape}")
