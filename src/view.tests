@@ -180,3 +180,19 @@ test "whatever is typed in any dialog, Ctrl-Z leaves all that's saved as it was"
     expect user.app.known_chords == before.known_chords
   }
 }
+
+test "in a window of any height, the key or the fret that Enter takes is on the screen" {
+  var user = Typist("[Bb]one", (50, each(10..=24)))
+  moves = each("", up.repeat(11), down.repeat(11))
+  user.press("{ctrl('t')}{moves}")
+  keys = user.frame().text()
+  user.press("\r")
+  key = user.app.editor.song.key() else panic("it has a chord")
+  expect keys.contains("│ {key.name()}  ")
+
+  user.press("{ctrl('o')}{moves}")
+  frets = user.frame().text()
+  user.press("\r")
+  fret = user.app.editor.song.capo
+  expect frets.contains("│ {(if fret == 0 { "none" } else { "{fret}" }).pad_start(4)} ")
+}
