@@ -22,7 +22,7 @@ pub fn open(edit app: App) {
 }
 
 pub fn show(edit app: App, picked: Fret?) {
-  ui.dialog("capo", "Where should the capo go?", width: :fixed(72), () => {
+  ui.dialog("capo", "Where should the capo go?", width: :fixed(72), height: :fixed(20), () => {
     ui.label("Chords you know:")
     is_entered = ui.text_input("known", edit app.known_chords, placeholder: "such as G C D Em")
     (known, mistakes) = capo.read_known(app.known_chords)
@@ -35,24 +35,16 @@ pub fn show(edit app: App, picked: Fret?) {
     sounds = summary.sounds()
     best = capo.best_fret(sounds, known)
     selected = picked else best
-    choice = ui.table_list(
-      "frets",
-      columns,
-      12,
-      selected,
-      takes_focus: false,
-      height: :fixed(13),
-      (row, column) => {
-        fret = Fret(row)
-        match column {
-          0 => ui.label(if fret == 0 { "none" } else { "{fret}" }, align: :right)
-          1 => ui.label(
-            "{capo.known_count(sounds, known, fret)} of {sounds.size}{if fret == best { " best" } else { "" }}"
-          )
-          else => chord_list(summary.with_capo(fret), known)
-        }
-      },
-    )
+    choice = ui.table_list("frets", columns, 12, selected, takes_focus: false, (row, column) => {
+      fret = Fret(row)
+      match column {
+        0 => ui.label(if fret == 0 { "none" } else { "{fret}" }, align: :right)
+        1 => ui.label(
+          "{capo.known_count(sounds, known, fret)} of {sounds.size}{if fret == best { " best" } else { "" }}"
+        )
+        else => chord_list(summary.with_capo(fret), known)
+      }
+    })
 
     if choice != selected { pick(edit app, Fret(choice)) }
     if ui.has_changed("known", app.known_chords) { pick(edit app, none) }

@@ -21,32 +21,32 @@ pub fn open(edit app: App) {
 }
 
 pub fn show(edit app: App, selected: Size) {
-  ui.dialog("key", "Shift the song into another key", width: :fixed(64), gap: 1, () => {
-    summary = app.editor.song.summary()
-    choice = ui.table_list(
-      "keys",
-      columns,
-      shifts.size,
-      selected,
-      height: :fixed(13),
-      (row, column) => {
+  ui.dialog(
+    "key",
+    "Shift the song into another key",
+    width: :fixed(64),
+    height: :fixed(17),
+    gap: 1,
+    () => {
+      summary = app.editor.song.summary()
+      choice = ui.table_list("keys", columns, shifts.size, selected, (row, column) => {
         shifted = summary.transposed(shifts[row])
         ui.label(match column {
           0 => (shifted.sounding_key() else panic("it has chords")).name()
           1 => shift_label(shifts[row])
           else => shifted.chords().map(chord => chord.name()).join(" ")
         })
-      },
-    )
+      })
 
-    app.mode = :choosing_key(choice)
-    hints.show([("↑↓", "choose"), ("Enter", "shift"), ("Esc", "back")])
-    if ui.is_pressed(:escape) { app.mode = :writing }
-    if ui.is_pressed(:enter) {
-      app.editor.transpose(shifts[choice])
-      app.mode = :writing
-    }
-  })
+      app.mode = :choosing_key(choice)
+      hints.show([("↑↓", "choose"), ("Enter", "shift"), ("Esc", "back")])
+      if ui.is_pressed(:escape) { app.mode = :writing }
+      if ui.is_pressed(:enter) {
+        app.editor.transpose(shifts[choice])
+        app.mode = :writing
+      }
+    },
+  )
 }
 
 fn shift_label(semitones: Int) -> Text {
