@@ -102,3 +102,7 @@ test "a list of known chords may have commas in it" {
   (shapes, mistakes) = read_known(" G,C, A7(#9,b13), x ")
   expect shapes == shapes_of(chords_named("G C A7#9,b13")) and mistakes == ["x"]
 }
+
+test "one chord with brackets doesn't spoil a list that has only commas" {
+  expect read_known("G,C(add9),D").0 == shapes_of(chords_named("G Cadd9 D"))
+}
