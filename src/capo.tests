@@ -106,3 +106,16 @@ test "a list of known chords may have commas in it" {
 test "one chord with brackets doesn't spoil a list that has only commas" {
   expect read_known("G,C(add9),D").0 == shapes_of(chords_named("G Cadd9 D"))
 }
+
+table Separator | text: Str {
+  space         | " "
+  comma         | ","
+  both          | ", "
+  no_break      | "\u{a0}"
+}
+
+test "every chord in the list counts, whatever is between them" (items: List<(Sample, Separator)>) {
+  (shapes, mistakes) =
+    read_known(items.map(((sample, after)) => "{sample.chord().name()}{after.text}").join(""))
+  expect mistakes.is_empty() and shapes == items.map(item => Shape.of(item.0.chord()))
+}
