@@ -1,4 +1,5 @@
 // Which capo position leaves the most chords that the player knows.
+import unicode
 import ./chord { Chord }
 import ./note { Pitch, moved_by }
 
@@ -61,19 +62,26 @@ pub fn shapes_of(chords: [Chord]) -> List<Shape> {
 // words that aren't chords.
 pub fn read_known(list: Str) -> (List<Shape>, List<Text>) {
   var shapes = List<Shape>(), mistakes = List<Text>()
-  for word in list.words() {
-    // A comma may also be part of a name, as in A7(#9,b13).
-    names = if word.contains("(") { [word.trim_suffix(",")].list() } else { word.split(',').list() }
-    for name in names.filter(each => not each.is_empty()) {
-      if Chord.parse(name) is some(chord) {
-        shapes.push(Shape.of(chord))
-      } else {
-        mistakes.push(name)
-      }
+  for name in names_in(list) {
+    if Chord.parse(name) is some(chord) {
+      shapes.push(Shape.of(chord))
+    } else {
+      mistakes.push(name)
     }
   }
 
   (shapes, mistakes)
+}
+
+// A comma in brackets is part of a name, as in A7(#9,b13).
+fn names_in(list: Str) -> List<Text> {
+  var spaced = "", is_in_brackets = false
+  for char in list.chars {
+    if char is '(' | ')' or char.is_space() { is_in_brackets = char == '(' }
+    spaced.push_char(if char == ',' and not is_in_brackets { ' ' } else { char })
+  }
+
+  unicode.words(spaced).map(name => copy name)
 }
 
 // A capo raises the pitch, so the hand plays a lower shape to make the same sound.
