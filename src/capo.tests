@@ -27,6 +27,10 @@ test "a chord counts once, however often it's played and however it's written" {
 
 test "knowing a chord isn't knowing its minor or its seventh" { expect best("Am A7 B", "A") == 2 }
 
+test "a songbook's - and + count as a flat and a sharp" {
+  expect best("C#m7-5", "Bm7b5") == 2 and best("F7+5", "E7#5") == 1
+}
+
 // The ways to write each kind of chord.
 table Kind           | spellings: Str {
   major              | "C Cmaj CM CMaj"

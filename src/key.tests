@@ -73,6 +73,7 @@ test "a chord's own third or fifth in the bass is written as that" {
   expect spelled_in("C", "A/Db Cm/D# B/Eb Fm/G# Bm/Gb") == "A/C# Cm/Eb B/D# Fm/Ab Bm/F#"
   expect spelled_in("C", "Adim/D# Dm7b5/G# C7b5/F#") == "Adim/Eb Dm7b5/Ab C7b5/Gb"
   expect spelled_in("C", "C+/Ab Faug/Db G7#5/Eb") == "C+/G# Faug/C# G7#5/D#"
+  expect spelled_in("C", "Am7-5/D# C7+5/Ab") == "Am7-5/Eb C7+5/G#"
 }
 
 test "a white key is written plainly, even in F# and Ebm" {
