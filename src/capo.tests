@@ -40,15 +40,20 @@ table Kind           | spellings: Str {
   major_seventh      | "Cmaj7 CM7 CMaj7 CΔ CΔ7"
   minor_sixth        | "Cm6 Cmin6 C-6"
   major_ninth        | "Cmaj9 CM9 CMaj9 CΔ9"
-  minor_major        | "Cm(maj7) CmM7 CminMaj7 C-Δ7 CmΔ"
-  diminished         | "Cdim C°"
+  minor_major        | "Cm(maj7) CmM7 CminMaj7 C-Δ7 CmΔ Cm(Δ)"
+  diminished         | "Cdim C° Cmb5 Cm(b5) Cm-5"
   diminished_seventh | "Cdim7 C°7"
-  half_diminished    | "Cm7b5 Cø Cø7 Cmin7b5 Cm7(b5) C-7b5"
-  augmented          | "Caug C+"
-  augmented_seventh  | "Caug7 C+7"
+  half_diminished    | "Cm7b5 Cø Cø7 Cmin7b5 Cm7(b5) C-7b5 Cm7-5 Cm7(-5) C-7-5"
+  augmented          | "Caug C+ C+5 C(#5) C(+5)"
+  augmented_seventh  | "Caug7 C+7 C7#5 C7+5 C7(#5) C7aug C7+"
+  flat_fifth         | "C(b5) C(-5)"
+  flat_ninth         | "C7b9 C7-9 C7(b9)"
+  sharp_ninth        | "C7#9 C7+9 C7(+9)"
+  two_altered        | "C7#9b13 C7(#9,b13) C7(+9)(-13)"
+  six_nine           | "C6/9 C69 C6add9 C6(9)"
   suspended          | "Csus4 Csus"
   suspended_second   | "Csus2"
-  suspended_seventh  | "C7sus4 C7sus"
+  suspended_seventh  | "C7sus4 C7sus Csus7"
   added_ninth        | "Cadd9 C(add9)"
 }
 
@@ -59,6 +64,13 @@ test "two spellings are one shape just if they're the same kind of chord" {
       expect (a.name(), b.name(), Shape.of(a) == Shape.of(b))
         == (a.name(), b.name(), first == second)
     }
+  }
+}
+
+test "every spelling of a chord has the same triad and the same fifth" {
+  ways = chords_named(each(Kind.all).spellings)
+  for way in ways {
+    expect (way.name(), way.triad(), way.fifth()) == (way.name(), ways[0].triad(), ways[0].fifth())
   }
 }
 
