@@ -14,6 +14,9 @@ pub data Shape { root: Pitch, quality: Text }
 const synonyms: List<(Text, Text)> = [
   ("(", ""),
   (")", ""),
+  (",", ""),
+  ("-", "b"),
+  ("+", "#"),
   ("min", "m"),
   ("Maj", "maj"),
   ("M", "maj"),
@@ -24,21 +27,28 @@ const synonyms: List<(Text, Text)> = [
 // The one spelling that stands for all the ways to write this quality.
 pub fn usual_quality(quality: Str) -> Text {
   // A triangle at the end includes the seventh.
-  var text = if quality.ends_with("Δ") { "{quality}7" } else { copy quality }
-  for (other, usual) in synonyms { text = text.replace(other, usual) }
+  var text = if quality.trim_suffix(")").ends_with("Δ") { "{quality}7" } else { copy quality }
 
-  // Anywhere but first, these two signs flatten or sharpen a note.
+  // Anywhere but first, these two signs flatten or sharpen a note. A + at the end sharpens the
+  // fifth.
   if text.starts_with("-") { text = "m{text[1..]}" }
   if text.starts_with("+") { text = "aug{text[1..]}" }
+  if text.ends_with("+") { text.add("5") }
+
+  for (other, usual) in synonyms { text = text.replace(other, usual) }
   written_out(text)
 }
 
 table written_out(quality: Str) -> Str {
-  "maj"       => ""
-  "ø" or "ø7" => "m7b5"
-  "sus"       => "sus4"
-  "7sus"      => "7sus4"
-  else        => quality
+  "maj"            => ""
+  "ø" or "ø7"      => "m7b5"
+  "sus"            => "sus4"
+  "7sus" or "sus7" => "7sus4"
+  "mb5"            => "dim"
+  "#5" or "aug5"   => "aug"
+  "7#5" or "7aug"  => "aug7"
+  "69" or "6add9"  => "6/9"
+  else             => quality
 }
 
 pub fn Shape.of(chord: Chord) -> Shape {

@@ -51,15 +51,22 @@ pub type Triad = major | minor | diminished | no_third
 pub fn Chord.triad(self) -> Triad {
   if ["dim", "°", "ø"].any(word => @quality.starts_with(word)) { return :diminished }
   if @quality.starts_with("-") or (@quality.starts_with("m") and not @quality.starts_with("maj")) {
-    return if @quality.contains("b5") { :diminished } else { :minor }
+    return if @says_flat_five() { :diminished } else { :minor }
   }
 
   if @quality == "5" or @quality.contains("sus") { :no_third } else { :major }
 }
 
+// A - is a flat, unless it comes first and means minor.
+fn Chord.says_flat_five(self) -> Bool {
+  @quality.contains("b5") or @quality.trim_prefix("-").contains("-5")
+}
+
 // Whether the chord's fifth is lowered, as in Cdim and C7b5, or raised, as in Caug and C7#5.
 pub fn Chord.fifth(self) -> Accidental {
-  if @triad() is :diminished or @quality.contains("b5") { return :flat }
-  is_raised = @quality.starts_with("+") or @quality.contains("aug") or @quality.contains("#5")
+  if @triad() is :diminished or @says_flat_five() { return :flat }
+  is_raised = @quality.starts_with("+")
+    or @quality.ends_with("+")
+    or ["aug", "#5", "+5"].any(word => @quality.contains(word))
   if is_raised { :sharp } else { :plain }
 }
