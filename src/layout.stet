@@ -14,6 +14,9 @@ const wrap_indent = 2
 
 const zero_width_space = "\u{200b}"
 
+// Room for a letter and the 30 marks that Unicode's stream-safe text allows it.
+const max_joined_bytes = 128
+
 pub fn letter_width(cell: Cell) -> Size {
   match cell {
     :letter(text, _) => unicode.display_width(text)
@@ -169,7 +172,7 @@ pub fn Row.word_line(self, cells: [Cell]) -> Text {
       is_in_word = takes_hyphen(letter)
     }
 
-    if not keeps_widths(line, letter) { line.add(zero_width_space) }
+    if not may_join(line, letter) { line.add(zero_width_space) }
     line.add(letter)
   }
 
@@ -178,9 +181,11 @@ pub fn Row.word_line(self, cells: [Cell]) -> Text {
 
 // An edit can bring together two letters that print as one, such as the halves of an emoji. This is
 // false if that would change the room that they take, and so move later letters off their chords.
-pub fn keeps_widths(line: Str, letter: Str) -> Bool {
+// It's also false after a huge pile of marks, which would be slow to measure again for each one.
+pub fn may_join(line: Str, letter: Str) -> Bool {
   if line.is_empty() or letter.is_ascii() { return true }
   last = line[unicode.grapheme_start(line, line.size - 1)..]
+  if last.size > max_joined_bytes { return false }
   unicode.display_width("{last}{letter}")
     == unicode.display_width(last) + unicode.display_width(letter)
 }

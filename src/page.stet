@@ -170,7 +170,7 @@ fn with_marks(letter: Str, after: [Cell]) -> Text {
   if unicode.display_width(letter) == 0 { return shown }
   for cell in after {
     :letter(mark, _) = cell else break
-    if layout.letter_width(cell) > 0 or not layout.keeps_widths(shown, mark) { break }
+    if layout.letter_width(cell) > 0 or not layout.may_join(shown, mark) { break }
     shown.add(mark)
   }
 
