@@ -13,7 +13,7 @@ pub fn Key.on(pitch: Pitch, is_minor: Bool) -> Key {
 }
 
 // The keys on black notes are Db, Eb, F#, Ab and Bb, and C#m, Ebm, F#m, G#m and Bbm.
-spec fn has_usual_name(key: Key) -> Bool {
+pub spec fn has_usual_name(key: Key) -> Bool {
   key.tonic.accidental == match key.tonic.pitch() {
     1 | 8 => if key.is_minor { :sharp } else { :flat }
     3 | 10 => :flat

@@ -40,6 +40,7 @@ pub fn Song.sounding_key(self) -> Key? {
   claim match (@key(), result) {
     (some(played), some(heard)) => heard.is_minor == played.is_minor
       and heard.tonic.pitch() == (played.tonic.pitch() + @capo) % 12
+      and if @capo == 0 { heard == played } else { key.has_usual_name(heard) }
     (none, none) => true
     else => false
   }

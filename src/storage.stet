@@ -30,7 +30,7 @@ pub fn Stored.holds(self, current: Song) -> Bool { @song is some(saved) and save
 // Saves the song, unless the file has been changed by someone else and `may_overwrite` is false.
 pub fn Stored.save(edit self, path: Path, current: Song, may_overwrite: Bool) {
   // The song only counts as saved once the file has been replaced, so a failure is tried again.
-  claim if succeeds { io.update returned _ and @holds(current) } else { @song is none }
+  claim if succeeds { io.update(path: path) returned _ and @holds(current) } else { @song is none }
   claim never uses files except [io.update]
 
   text = song_file.write(current)
