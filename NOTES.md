@@ -3,6 +3,11 @@
 ## Open questions
 - The spec doesn't say what becomes of a chord when its own letter is erased. Here it waits in place for the word that's typed next, so that rewriting never loses it.
 - Does "the most chords she knows" count different chords, or every time that one is played? Here it counts different chords, and a tie goes to the lowest fret.
+- Should the clipboard follow a change of key or capo? Here it doesn't, so a verse that's cut before the change and pasted after it is still in the old key. That can make a key change within a song, but it can also be a surprise. The alternative is to shift the clipboard with the song.
+- Which names are chords? Here C7/9, Co7, C△7, C7omit3, Cmi and F## aren't. The prompt refuses them, and in a file they stay in brackets among the words and aren't transposed. The alternative is to accept any text after a root, which would also take [Chorus] for a chord.
+- Should a song have more than one key? Here a {key: A} further down is only words, and is out of date after a shift.
+- Should right-to-left lyrics work? Here every line is laid out from the left, so a terminal or a printer that reverses Hebrew or Arabic would part the chords from their letters.
+- Should two editors that both change the list of known chords merge their changes? Here the later one's list replaces the other's, with no warning.
 
 ## Rules that must always hold
 1. My chord stays over its letter, whatever I edit elsewhere.
@@ -18,8 +23,8 @@
 - A chord that's pinned at the end of a line waits there, and is printed after the words. That's how to write a line of chords alone.
 - Left and Right pass over a character that takes no column, such as a zero-width space, and a chord that's put on one goes to the next letter.
 - Backspace removes a waiting chord that's just behind the cursor. Delete passes over waiting chords, unless no letter follows on the line.
-- Typing over a selection keeps its chords waiting. Erasing it, cutting it or pasting over it removes them.
-- Pasted chords are the ones that were copied, even if the key has changed since.
+- Typing over a selection keeps its chords waiting. Erasing it, cutting it, or pasting or pressing Enter over it removes them.
+- Pasted text gives its chords, but its directives, such as {capo: 3}, become words.
 - A tab becomes a space, and other control characters are left out, whether they're pasted or read from the file.
 - Two letters that pasting or erasing brings together, such as a letter and an accent, are erased one at a time until the song is next opened. If joining them would change their width, the sheet has a zero-width space between them.
 - Ctrl-Z backs out of a prompt or a dialog, and drops what was typed there. So does Esc, except that it keeps the list of known chords. Ctrl-C there saves the song and exits with 130.
@@ -30,7 +35,7 @@
 - Transposing never writes E#, B#, Cb or Fb. It leads to F# and not Gb, and to Ebm and not D#m.
 - A note outside the key is spelled by its role, so the key of D has Bb, and the key of F has F#dim and A/C#. A chord's own fifth in the bass is written as a fifth, as in Adim/Eb and C+/G#.
 - With a capo, the chords that are typed, shown and saved are the ones that the hand plays. Shifting the key leaves the capo where it is.
-- The capo advice covers frets 0 to 11. It ignores bass notes, and treats spellings such as A#m6 and Bbmin6, or Cmaj9 and CΔ9, as one chord. Until the user changes the list, she's taken to know twelve open chords.
+- The capo advice covers frets 0 to 11. It ignores bass notes, and treats spellings such as A#m6 and Bbmin6, Cmaj9 and CΔ9, or C7#5, C7+5 and C7+, as one chord. Until the user changes the list, she's taken to know twelve open chords.
 
 ### The sheet
 - A word with two close chords is spread with hyphens, and so is one that has a waiting chord inside it. Wide letters, as in Chinese, are spread with spaces.
@@ -43,4 +48,3 @@
 - If another program has changed the file, it isn't overwritten until Ctrl-S is pressed under the warning, with no prompt or dialog open. A song that can't be saved at the end is printed on the terminal, and the exit code is 1.
 - Only the directives title, key and capo are read, and only until a line has a chord or repeats one of the three. Other directives, and brackets that don't hold a chord, are kept as words, so transposing leaves them as they are. A file that isn't UTF-8 is refused.
 - In the file, a backslash makes a [, { or \ after it a plain letter. Saving writes one only where it's needed, so another program's `\\` or `\[` may lose a backslash.
-- If two editors both change the list of known chords, the later one's list is kept.

@@ -38,11 +38,11 @@ The proofs reach as far as the editor's methods, which the keys and dialogs call
 - **Editing.** Typing, erasing, cutting, pasting and pinning or removing a chord leave every letter elsewhere under the chord that it had, and leave the title, the stated key and the capo alone. Moving the cursor changes nothing in the song.
   - Typing puts just that character in the words, in place of any selection, and loses no chord.
   - Backspace and Delete take the selection, or else at most one letter, line break or waiting chord. Erasing a letter with nothing selected loses no chord.
-  - Pinning puts the chord at the cursor, and removing takes every chord in the selection or at the cursor. Neither changes the words.
+  - Pinning puts the chord at the cursor, past any characters that take no column, and removing takes every chord in the selection or at the cursor. Neither changes the words.
   - Cutting and copying put the selection or the cursor's line on the clipboard, with its chords, and pasting puts in just what's on the clipboard.
 - **Wrapping** gives each letter and its chord one column in one row, and leaves none out. Letters don't overlap, chords have a space between them, and nothing crosses the margin unless it's too wide for a row of its own.
 - **Dividing rows into pages** keeps them all, in order, and each row's chords with its words. No page gets more than 60 lines.
-- **Transposing** moves every root and bass note by the same number of semitones, and changes no letter, no chord's quality and not the title. The song's key moves as far, whether it's stated or guessed, and the heading names that key.
+- **Transposing** moves every root and bass note by the same number of semitones, and changes no letter, no chord's quality and not the title. The song's key moves as far, whether it's stated or guessed, and the heading names that key. With a capo, the key that's heard has its usual name, such as Bb and not A#.
 - **Spelling.** After a change of key or capo, the chords are spelled for the key that the song then has. A note of its scale is never a sharp in a flat key, or a flat in any other. Outside the scale, a root on a black key is spelled by its place in the key, and such a bass note by its interval above the root.
 - **The capo.** Moving it doesn't change the pitch at which any chord sounds. The advice counts each of the song's different chords once, and no fret leaves more that you know than the one suggested.
 - **Files.** Loading a song writes nothing, and a song is only recorded as saved once the file has been written.
@@ -51,6 +51,7 @@ The proofs reach as far as the editor's methods, which the keys and dialogs call
 - Which method each key, click and dialog calls, and what it passes. That includes the capo dialog, which joins the proved parts of the advice together.
 - Where the cursor moves to, which word takes a waiting chord, and undo and redo. That the cursor is inside the song is checked at run time.
 - Splitting text into letters, and measuring letters and chords.
-- Choosing where to wrap and where to end a page, and turning rows into the text of the sheet and the screen. Generated songs are read back from both as a singer would read them, with wide letters, waiting chords, page breaks and scrolling.
+- Choosing where to wrap and where to end a page, and turning rows into the text of the sheet and the screen. Generated songs are read back from both as a singer would read them, with wide letters, waiting chords, page breaks and scrolling. So it's only tested that words and verses stay whole.
 - Reading and writing the names of chords and keys, telling a chord's triad and fifth from its name, whether the guessed key is the one that a musician would name, and which spellings count as one chord for the capo.
-- That a saved song reads back the same, and when it's saved, including on a failing disk and with two editors on one file.
+- That a saved song reads back the same, which lines of a file are its heading, and that another program's lines are kept.
+- When a song is saved, including on a failing disk and with two editors on one file, when Ctrl-S may overwrite another's change, and the name of the sheet's file.
