@@ -103,16 +103,16 @@ spec fn root_fits_role(chord: Chord, key: Key) -> Bool {
 }
 
 // Such a bass note has the letter of its interval above the root, so a third is two letters up.
-spec fn bass_fits_role(bass: Note, chord: Chord) -> Bool {
-  interval = (Int(bass.natural) - Int(chord.root.natural) + 7) % 7 + 1
-  interval == match semitones_between(chord.root, bass) {
+spec fn bass_fits_role(bass: Note, root: Note, fifth: Accidental) -> Bool {
+  interval = (Int(bass.natural) - Int(root.natural) + 7) % 7 + 1
+  interval == match semitones_between(root, bass) {
     0 => 1
     1 | 2 => 2
     3 | 4 => 3
     5 => 4
-    6 => if chord.fifth() is :flat { 5 } else { 4 }
+    6 => if fifth is :flat { 5 } else { 4 }
     7 => 5
-    8 => if chord.fifth() is :sharp { 5 } else { 6 }
+    8 => if fifth is :sharp { 5 } else { 6 }
     9 => 6
     else => 7
   }
@@ -124,7 +124,9 @@ pub spec fn chord_suits(chord: Chord, key: Key) -> Bool {
     and (if has_usual_name(key) and is_chromatic(chord.root, key) { root_fits_role(chord, key) })
     and if chord.bass is some(bass) {
       suits(bass, key)
-        and if has_usual_name(key) and is_chromatic(bass, key) { bass_fits_role(bass, chord) }
+        and if has_usual_name(key) and is_chromatic(bass, key) {
+          bass_fits_role(bass, chord.root, chord.fifth())
+        }
     }
 }
 
@@ -143,6 +145,14 @@ pub fn transpose(chord: Chord, semitones: Int, key: Key) -> Chord {
 
 // A bass note that's outside the scale follows its own chord, so that F has A/C# and not A/Db.
 fn spell_bass(pitch: Pitch, root: Note, fifth: Accidental, key: Key) -> Note {
+  // No root is sharper than D# is in C. The raised fifth of A# would need a double sharp.
+  spec is_usual_root =
+    suits(root, key) and (root.accidental is :plain or root.fifths() <= key.signature() + 9)
+  claim result.pitch() == pitch and suits(result, key)
+  claim if has_usual_name(key) and is_usual_root and is_chromatic(result, key) {
+    bass_fits_role(result, root, fifth)
+  }
+
   if triad_on(key.degree(pitch)) is not none {
     return spell(pitch, last_sharp: key.signature() + 6)
   }
