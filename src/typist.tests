@@ -4,6 +4,7 @@ import extra/tui { Frame }
 import ./app { App }
 import ./notation { cells_from, notation_of }
 import ./song { Song }
+import ./song_file
 import ./view
 
 pub const up = "\x1b[A"
@@ -16,14 +17,25 @@ pub const escape = "\x1b"
 
 pub fn ctrl(letter: u8) -> Text { "{Char(letter & 0x1f)}" }
 
+// The keys that shift the song up by this much, or down if it's negative.
+pub fn shift_by(semitones: Int) -> Text {
+  "{ctrl('t')}{(if semitones > 0 { up } else { down }).repeat(semitones.abs())}\r"
+}
+
+// The keys that put the capo on this fret.
+pub fn capo_on(fret: Int) -> Text { "{ctrl('o')}{up.repeat(11)}{down.repeat(fret)}\r" }
+
 pub type Typist { pub app: App, pub session: ui.Session }
 
 pub fn Typist.new(notation: Str = "", size: (Int, Int) = (80, 24)) -> Typist {
-  var typist = Typist {
-    app: App.new(Song { cells: cells_from(notation) }),
-    session: ui.Session.new(size),
-  }
+  Typist.editing(Song { cells: cells_from(notation) }, size)
+}
 
+// Starts with the song in a file that holds `text`.
+pub fn Typist.opening(text: Str) -> Typist { Typist.editing(song_file.read(text), (80, 24)) }
+
+fn Typist.editing(take song: Song, size: (Int, Int)) -> Typist {
+  var typist = Typist { app: App.new(song), session: ui.Session.new(size) }
   _ = typist.frame()
   typist
 }
