@@ -1,5 +1,8 @@
 // What Ctrl-V gives once the key or the capo has changed since the copy.
-import ./typist { Typist, capo_on, ctrl, shift_by }
+import ./chord { Chord }
+import ./lyric { chords_in }
+import ./notation { cells_from }
+import ./typist { Typist, capo_on, ctrl, down, shift_by, shift_right }
 
 fn correct_key(name: Str) -> Text { "{ctrl('e')}\t{ctrl('u')}{name}\r" }
 
@@ -54,4 +57,69 @@ test "in a song that has no key by then, pasted chords are spelled for their own
   var user = Typist("[G]one [C]two [D/F#]_\n[G]three")
   user.press("{ctrl('x')}{shift_by(shift)}{ctrl('d')}{ctrl('v')}")
   expect user.lyric() == "{expected}three"
+}
+
+// No two of its chords have the same quality, so each can be told in any key.
+const verse = "[G]a [D7/F#]b\n[Em]c[Csus2]_\n[Bbmaj7]d [C#dim/G]e"
+
+// How far each root and bass note is from where it was in `verse`.
+fn distances(chords: [Chord]) -> Set<Int> {
+  originals = chords_in(cells_from(verse))
+  var found = Set<Int>()
+  for now in chords {
+    was = originals.first_where(each => each.quality == now.quality) else panic("it's a new chord")
+    found.add((now.root.pitch() - was.root.pitch()).floor_mod(12))
+    found.add(((now.bass else now.root).pitch() - (was.bass else was.root).pitch()).floor_mod(12))
+  }
+
+  found
+}
+
+type Shift = Int where -5 <= it <= 6
+type Fret = Int where 0 <= it < 12
+
+type Step =
+  | shift(Shift)
+  | capo(Fret)
+  | correct_key(is_stated: Bool)
+  | undo
+  | redo
+  | copy_line
+  | cut
+  | paste
+  | select
+  | next_line
+  | write
+
+fn Step.keys(self) -> Text {
+  match self {
+    :shift(semitones) => shift_by(semitones)
+    :capo(fret) => capo_on(fret)
+    :correct_key(is_stated) => correct_key(if is_stated { "Gb" } else { "" })
+    :undo => ctrl('z')
+    :redo => ctrl('y')
+    :copy_line => ctrl('c')
+    :cut => ctrl('x')
+    :paste => ctrl('v')
+    :select => shift_right.repeat(3)
+    :next_line => down
+    :write => "la"
+  }
+}
+
+type Steps = List<Step> where it.size <= 8
+
+test "whatever is done between a copy and a paste, all the song's chords are in one key" (
+  before: Steps,
+  is_cut: Bool,
+  between: Steps,
+  after: Steps,
+) {
+  set_time_limit(120s)
+  var user = Typist(verse)
+  taking: Step = if is_cut { :cut } else { :copy_line }
+  for step in before + [taking] + between + [Step.paste] + after + [Step.paste] {
+    user.press(step.keys())
+    expect distances(user.app.editor.song.chords()).size <= 1
+  }
 }
