@@ -3,7 +3,6 @@
 ## Open questions
 - The spec doesn't say what becomes of a chord when its own letter is erased. Here it waits in place for the word that's typed next, so that rewriting never loses it.
 - Does "the most chords she knows" count different chords, or every time that one is played? Here it counts different chords, and a tie goes to the lowest fret.
-- Should the clipboard follow a change of key or capo? Here it doesn't, so a verse that's cut before the change and pasted after it is still in the old key. That can make a key change within a song, but it can also be a surprise. The alternative is to shift the clipboard with the song.
 - Which names are chords? Here C7/9, Co7, C△7, C7omit3, Cmi and F## aren't. The prompt refuses them, and in a file they stay in brackets among the words and aren't transposed. The alternative is to accept any text after a root, which would also take [Chorus] for a chord.
 - Should a song have more than one key? Here a {key: A} further down is only words, and is out of date after a shift.
 - Should right-to-left lyrics work? Here every line is laid out from the left, so a terminal or a printer that reverses Hebrew or Arabic would part the chords from their letters.
@@ -16,6 +15,7 @@
 4. Changing key moves every root and bass note by the same number of semitones, and the sharps or flats suit the new key.
 5. No capo position leaves more chords that I know than the one suggested, and using a capo doesn't change how the song sounds.
 6. The song that I open tomorrow is the one that I left today.
+7. A verse that I copy or cut, and paste later, is in tune with the rest of my song, whatever I did to the key or the capo in between.
 
 ## Other rules
 ### Editing
@@ -24,7 +24,9 @@
 - Left and Right pass over a character that takes no column, such as a zero-width space, and a chord that's put on one goes to the next letter.
 - Backspace removes a waiting chord that's just behind the cursor. Delete passes over waiting chords, unless no letter follows on the line.
 - Typing over a selection keeps its chords waiting. Erasing it, cutting it, or pasting or pressing Enter over it removes them.
-- Pasted text gives its chords, but its directives, such as {capo: 3}, become words.
+- Ctrl-V moves the copied chords as far as the song's written chords have moved since the copy, by shifts, the capo, undo and redo together. Correcting the key with Ctrl-E moves nothing.
+- They're spelled for the key that the song has just before the paste, or if it has none, for the key that's guessed from them alone. If the move comes to nothing, or to whole octaves, they're just as they were copied.
+- Text that's pasted from outside the editor gives its chords as they're written, but its directives, such as {capo: 3}, become words.
 - A tab becomes a space, and other control characters are left out, whether they're pasted or read from the file.
 - Two letters that pasting or erasing brings together, such as a letter and an accent, are erased one at a time until the song is next opened. If joining them would change their width, the sheet has a zero-width space between them.
 - Ctrl-Z backs out of a prompt or a dialog, and drops what was typed there. So does Esc, except that it keeps the list of known chords. Ctrl-C there saves the song and exits with 130.

@@ -24,7 +24,7 @@ Type the words, move to a letter with the arrows or the mouse, press Ctrl-K, and
 | Ctrl-O | List the chords you know, and choose a capo position. The list is kept in ~/.config/chords |
 | Ctrl-E | Set the title, or correct the key, which is otherwise guessed from the chords |
 | Ctrl-P | Preview the sheet, and write it to grace.sheet.txt in the working folder |
-| Shift-arrows, Ctrl-C, Ctrl-X, Ctrl-V | Select, copy, cut and paste, with the chords. With nothing selected, the line is copied or cut |
+| Shift-arrows, Ctrl-C, Ctrl-X, Ctrl-V | Select, copy, cut and paste, with the chords. With nothing selected, the line is copied or cut. Copied chords follow any change of key or capo |
 | Ctrl-Z, Ctrl-Y | Undo and redo |
 | Ctrl-S, Ctrl-G, Ctrl-Q | Save now, show the help, and quit |
 
@@ -39,7 +39,8 @@ The proofs reach as far as the editor's methods, which the keys and dialogs call
   - Typing puts just that character in the words, in place of any selection, and loses no chord.
   - Backspace and Delete take the selection, or else at most one letter, line break or waiting chord. Erasing a letter with nothing selected loses no chord.
   - Pinning puts the chord at the cursor, past any characters that take no column, and removing takes every chord in the selection or at the cursor. Neither changes the words.
-  - Cutting and copying put the selection or the cursor's line on the clipboard, with its chords, and pasting puts in just what's on the clipboard.
+  - Cutting and copying put the selection or the cursor's line on the clipboard, with its chords. Pasting puts in just those letters, with every root and bass note moved by the editor's count of how far the song has moved, and spelled for the song's key, or for their own if it has none.
+  - That count starts from nothing at a copy or a cut. A shift or a change of capo adds just its own move, and pasting or correcting the key adds nothing.
 - **Wrapping** gives each letter and its chord one column in one row, and leaves none out. Letters don't overlap, chords have a space between them, and nothing crosses the margin unless it's too wide for a row of its own.
 - **Dividing rows into pages** keeps them all, in order, and each row's chords with its words. No page gets more than 60 lines.
 - **Transposing** moves every root and bass note by the same number of semitones, and changes no letter, no chord's quality and not the title. The song's key moves as far, whether it's stated or guessed, and the heading names that key. With a capo, the key that's heard has its usual name, such as Bb and not A#.
@@ -50,6 +51,7 @@ The proofs reach as far as the editor's methods, which the keys and dialogs call
 ## What's only tested
 - Which method each key, click and dialog calls, and what it passes. That includes the capo dialog, which joins the proved parts of the advice together.
 - Where the cursor moves to, which word takes a waiting chord, and undo and redo. That the cursor is inside the song is checked at run time.
+- That undo and redo bring back the count of how far the song has moved, and that other edits leave it alone. Generated sessions check that a song stays in one key through them all.
 - Splitting text into letters, and measuring letters and chords.
 - Choosing where to wrap and where to end a page, and turning rows into the text of the sheet and the screen. Generated songs are read back from both as a singer would read them, with wide letters, waiting chords, page breaks and scrolling. So it's only tested that words and verses stay whole.
 - Reading and writing the names of chords and keys, telling a chord's triad and fifth from its name, whether the guessed key is the one that a musician would name, and which spellings count as one chord for the capo.

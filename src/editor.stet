@@ -2,12 +2,13 @@
 import unicode
 import ./capo { Fret }
 import ./chord { Chord }
-import ./history { Direction, History }
+import ./history { Direction, History, Standing }
 import ./key { Key }
 import ./layout
 import ./lyric { Cell, chords_in, is_pinned, is_unpinned, only_changes, words_in }
 import ./motion { Motion }
-import ./song { Song, is_in_new_key, is_transposed, same_details }
+import ./note { Pitch, moved_by }
+import ./song { Song, is_brought_along, is_in_new_key, is_transposed, same_details }
 
 // Edits of one kind in a row are undone together.
 type Run = typing | erasing
@@ -17,7 +18,12 @@ pub type Editor {
   pub readonly cursor: Size = 0,
   // The other end of the selection.
   anchor: Size? = none,
+  // How far up the written chords have moved since the song was opened. The key can't tell us that,
+  // since correcting it or editing a chord changes the key and moves nothing.
+  shift: Pitch = 0,
+  // The cells as they were copied, and the shift at that time.
   clipboard: Frozen<List<Cell>> = Frozen.of([]),
+  clipboard_shift: Pitch = 0,
   // The column that Up and Down aim for, so that a short line on the way doesn't change it.
   goal_column: Int? = none,
   // Each word that's typed takes one waiting chord, and leaves the rest for the words after it.
@@ -36,18 +42,21 @@ fn Editor.place_cursor(edit self, at: Size) {
   @run = none
 }
 
+fn Editor.standing(self) -> Standing { Standing { cursor: @cursor, shift: @shift } }
+
 // Call this before any change to the song.
 fn Editor.begin_edit(edit self, run: Run? = none) {
-  if run is none or run != @run { @history.begin_step(@song, @cursor) }
+  if run is none or run != @run { @history.begin_step(@song, @standing()) }
   @run = run
 }
 
 // Returns false if there's nothing to undo or redo.
 pub fn Editor.travel(edit self, direction: Direction) -> Bool {
   @run = none
-  (song, cursor) = @history.travel(direction, @song, @cursor) else return false
+  (song, standing) = @history.travel(direction, @song, @standing()) else return false
   @song = song
-  @place_cursor(cursor)
+  @shift = standing.shift
+  @place_cursor(standing.cursor)
   true
 }
 
@@ -279,16 +288,27 @@ spec fn is_line_at(cells: [Cell], from: Int, to: Int, at: Int) -> Bool {
     }
 }
 
+// How far up the song's written chords have moved since the last copy or cut.
+fn Editor.moved_since_copy(self) -> Pitch { moved_by(@shift, -@clipboard_shift) }
+
+// The clipboard holds what it did, and the song's chords have moved by this much more.
+spec fn has_counted_move(before: Editor, after: Editor, semitones: Int) -> Bool {
+  after.clipboard.value == before.clipboard.value
+    and (after.moved_since_copy() - before.moved_since_copy() - semitones) % 12 == 0
+}
+
 pub fn Editor.copy_cells(edit self) {
   spec copied = (old @song.cells)[old @copied_range().0..old @copied_range().1]
   claim @song == old @song and @selection() == old @selection()
   claim @clipboard.value == copied
     or (not @has_selection() and @clipboard.value == copied + [:line_end])
+  claim @moved_since_copy() == 0
 
   (from, to) = @copied_range()
   var cells = copy @song.cells[from..to]
   if not @has_selection() and cells.last() is not some(:line_end) { cells.push(:line_end) }
   @clipboard = Frozen.of(cells)
+  @clipboard_shift = @shift
 }
 
 pub fn Editor.cut(edit self) {
@@ -298,6 +318,7 @@ pub fn Editor.cut(edit self) {
   claim @song.cells == was[..start] + was[end..] and same_details(@song, old @song)
   claim @clipboard.value == was[start..end]
     or (not old @has_selection() and @clipboard.value == was[start..end] + [:line_end])
+  claim @moved_since_copy() == 0
 
   @copy_cells()
   (from, to) = @copied_range()
@@ -308,16 +329,20 @@ pub fn Editor.cut(edit self) {
 
 pub fn Editor.paste(edit self) {
   spec was = old @song.cells
-  claim @song.cells
-    == if @clipboard.is_empty() {
-      was
-    } else {
-      was[..old @selection().0] + @clipboard.value + was[old @selection().1..]
-    }
+  spec start = old @selection().0
+  claim if @clipboard.is_empty() {
+    @song.cells == was
+  } else {
+    pasted = @song.cells[start..start + @clipboard.size]
+    @song.cells == was[..start] + pasted + was[old @selection().1..]
+      and is_brought_along(@clipboard.value, pasted, @moved_since_copy(), (old @song).key())
+  }
 
-  claim same_details(@song, old @song) and @clipboard.value == old @clipboard.value
+  claim same_details(@song, old @song) and has_counted_move(old self, self, 0)
 
-  if not @clipboard.is_empty() { @insert(copy @clipboard.value) }
+  if not @clipboard.is_empty() {
+    @insert(@song.bring_along(@clipboard.value, @moved_since_copy()))
+  }
 }
 
 pub fn Editor.transpose(edit self, semitones: Int) {
@@ -326,9 +351,10 @@ pub fn Editor.transpose(edit self, semitones: Int) {
     is_in_new_key(@song.cells, (old @song).key(), now, semitones)
   }
 
-  claim @selection() == old @selection()
+  claim @selection() == old @selection() and has_counted_move(old self, self, semitones)
 
   @begin_edit()
+  @shift = moved_by(@shift, semitones)
   @song = @song.transposed(semitones)
 }
 
@@ -338,14 +364,15 @@ pub fn Editor.set_capo(edit self, fret: Fret) {
     is_in_new_key(@song.cells, (old @song).key(), now, old @song.capo - fret)
   }
 
-  claim @selection() == old @selection()
+  claim @selection() == old @selection() and has_counted_move(old self, self, old @song.capo - fret)
 
   @begin_edit()
+  @shift = moved_by(@shift, @song.capo - fret)
   @song = @song.with_capo(fret)
 }
 
 pub fn Editor.set_details(edit self, title: Str, stated_key: Key?) {
-  claim @song == Song { ..old @song, title, stated_key }
+  claim @song == Song { ..old @song, title, stated_key } and has_counted_move(old self, self, 0)
 
   @begin_edit()
   @song.title = title

@@ -1,5 +1,9 @@
 // Undo and redo. A step stores only the cells that it changed.
+import ./note { Pitch }
 import ./song { Song }
+
+// What comes back with a version of the song, though it isn't saved: the editor's cursor and shift.
+pub data Standing { cursor: Size = 0, shift: Pitch = 0 }
 
 // Turns one version of a song into another.
 type Patch {
@@ -8,10 +12,10 @@ type Patch {
   to: Size,
   // The new title, key and capo, with the cells that go in their place.
   replacement: Song,
-  cursor: Size,
+  standing: Standing,
 }
 
-fn Patch.between(source: Song, target: Song, cursor: Size) -> Patch {
+fn Patch.between(source: Song, target: Song, standing: Standing) -> Patch {
   claim result.from <= result.to <= source.cells.size and result.applied_to(source) == target
 
   (a, b) = (source.cells, target.cells)
@@ -22,7 +26,7 @@ fn Patch.between(source: Song, target: Song, cursor: Size) -> Patch {
   }
 
   replacement = Song { ..target, cells: copy b[from..b.size - kept] }
-  Patch { from, to: a.size - kept, replacement, cursor }
+  Patch { from, to: a.size - kept, replacement, standing }
 }
 
 fn Patch.applied_to(self, source: Song) -> Song {
@@ -33,33 +37,38 @@ fn Patch.applied_to(self, source: Song) -> Song {
 pub type History {
   past: List<Frozen<Patch>> = [],
   future: List<Frozen<Patch>> = [],
-  // The song and the cursor as they were when the current step began.
+  // The song and its standing as they were when the current step began.
   base: Frozen<Song>,
-  base_cursor: Size = 0,
+  base_standing: Standing = Standing {},
 }
 
 pub fn History.new(song: Song) -> History { History { base: Frozen.of(song) } }
 
 // Whatever has changed since the last call becomes one step.
-pub fn History.begin_step(edit self, song: Song, cursor: Size) {
+pub fn History.begin_step(edit self, song: Song, standing: Standing) {
   if song != @base.value {
-    @past.push(Frozen.of(Patch.between(song, @base.value, @base_cursor)))
+    @past.push(Frozen.of(Patch.between(song, @base.value, @base_standing)))
     @future.clear()
     @base = Frozen.of(song)
   }
 
-  @base_cursor = cursor
+  @base_standing = standing
 }
 
 pub type Direction = undo | redo
 
-// Returns the song and the cursor after one step that way, or none if there isn't one.
-pub fn History.travel(edit self, direction: Direction, song: Song, cursor: Size) -> (Song, Size)? {
-  @begin_step(song, cursor)
+// Returns the song and its standing after one step that way, or none if there isn't one.
+pub fn History.travel(
+  edit self,
+  direction: Direction,
+  song: Song,
+  standing: Standing,
+) -> (Song, Standing)? {
+  @begin_step(song, standing)
   patch = try if direction is :undo { @past.pop() } else { @future.pop() }
   restored = patch.applied_to(song)
-  way_back = Frozen.of(Patch.between(restored, song, cursor))
+  way_back = Frozen.of(Patch.between(restored, song, standing))
   if direction is :undo { @future.push(way_back) } else { @past.push(way_back) }
   @base = Frozen.of(restored)
-  (restored, patch.cursor)
+  (restored, patch.standing)
 }

@@ -175,6 +175,33 @@ pub fn Song.with_capo(self, fret: Fret) -> Song {
   Song { ..@transposed(@capo - fret), capo: fret }
 }
 
+// `after` is `before` with its chords that much higher, and spelled for `song_key`. With no key
+// they're spelled for their own, and a move of whole octaves leaves them as they were typed.
+pub spec fn is_brought_along(
+  before: [Cell],
+  after: [Cell],
+  semitones: Int,
+  song_key: Key?,
+) -> Bool {
+  are_moved(before, after, semitones)
+    and if semitones % 12 == 0 {
+      after == before
+    } else if song_key is some(to) {
+      all_suit(after, to)
+    } else {
+      if key.guess(chords_in(before)) is some(own) { all_suit(after, own.moved(semitones)) }
+    }
+}
+
+// Rewrites cells that were copied from this song, whose chords have moved by `semitones` since.
+pub fn Song.bring_along(self, copied: [Cell], semitones: Int) -> List<Cell> {
+  claim is_brought_along(copied, result, semitones, @key())
+
+  if semitones % 12 == 0 { return copy copied }
+  target = @key() else return Song { cells: copy copied }.transposed(semitones).cells
+  copied.map(cell => transpose_cell(cell, semitones, target))
+}
+
 fn transpose_cell(cell: Cell, semitones: Int, target: Key) -> Cell {
   match cell {
     :letter(text, some(chord)) => :letter(text, key.transpose(chord, semitones, target))
