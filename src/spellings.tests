@@ -1,4 +1,7 @@
 // The ways that songbooks write chords, wherever the user can give one.
+import ./capo { Shape }
+import ./chord { Chord }
+import ./notation { chord_named }
 import ./sheet
 import ./song_file
 import ./typist { Typist, ctrl, shift_by }
@@ -53,4 +56,67 @@ test "words that are nearly chords are still words in a file, and refused at the
   var user = Typist("a")
   user.press("{ctrl('k')}{name}\r")
   expect user.sees("“{name}” isn't a chord") and user.lyric() == "a"
+}
+
+// Each part of a name as a songbook may have it, and what that means.
+const triads: List<(Text, Text)> = [
+  ("", ""),
+  ("m", "m"),
+  ("mi", "m"),
+  ("Min", "m"),
+  ("o7", "dim7"),
+  ("º", "°"),
+  ("Ø", "ø"),
+]
+
+const sevenths: List<(Text, Text)> = [
+  ("", ""),
+  ("ma", "maj"),
+  ("ma7", "maj7"),
+  ("MA7", "maj7"),
+  ("MAJ9", "maj9"),
+  ("△", "Δ"),
+  ("∆7", "Δ7"),
+  ("6/9", "6(9)"),
+  ("7/9", "7(9)"),
+  ("7/b5", "7(b5)"),
+  ("9/#5", "9(#5)"),
+  ("7/11/b13", "7(11)(b13)"),
+]
+
+const endings: List<(Text, Text)> = [
+  ("", ""),
+  ("omit3", "no3"),
+  ("(omit5)", "(no5)"),
+  ("no3", "no3"),
+  ("add9", "add9"),
+  ("alt", "alt"),
+  ("aug", "aug"),
+  ("sus4", "sus4"),
+]
+
+// The key that's guessed from this chord alone, and its root and bass after each shift from C.
+fn treatment_of(name: Str) -> List<Text> {
+  var seen: List<Text> = [song_file.read("[{name}]a").key_line()]
+  song = song_file.read("\{key: C}\n[{name}]a")
+  for semitones in 1..12 {
+    for chord in song.transposed(semitones).chords() {
+      seen.push(Chord { ..chord, quality: "" }.name())
+    }
+  }
+
+  seen
+}
+
+test "however its parts are spelled, a chord gets the same capo advice, key, root and bass" {
+  (triad, seventh) = (each(triads), each(sevenths))
+  for ending in endings {
+    for bass in ["", "/G", "/A"] {
+      typed = "C#{triad.0}{seventh.0}{ending.0}{bass}"
+      meant = "C#{triad.1}{seventh.1}{ending.1}{bass}"
+      expect chord_named(typed).name() == typed
+      expect (typed, Shape.of(chord_named(typed))) == (typed, Shape.of(chord_named(meant)))
+      expect (typed, treatment_of(typed)) == (typed, treatment_of(meant))
+    }
+  }
 }
