@@ -3,7 +3,6 @@
 ## Open questions
 - The spec doesn't say what becomes of a chord when its own letter is erased. Here it waits in place for the word that's typed next, so that rewriting never loses it.
 - Does "the most chords she knows" count different chords, or every time that one is played? Here it counts different chords, and a tie goes to the lowest fret.
-- Which names are chords? Here C7/9, Co7, C△7, C7omit3, Cmi and F## aren't. The prompt refuses them, and in a file they stay in brackets among the words and aren't transposed. The alternative is to accept any text after a root, which would also take [Chorus] for a chord.
 - Should a song have more than one key? Here a {key: A} further down is only words, and is out of date after a shift.
 - Should right-to-left lyrics work? Here every line is laid out from the left, so a terminal or a printer that reverses Hebrew or Arabic would part the chords from their letters.
 - Should two editors that both change the list of known chords merge their changes? Here the later one's list replaces the other's, with no warning.
@@ -16,6 +15,7 @@
 5. No capo position leaves more chords that I know than the one suggested, and using a capo doesn't change how the song sounds.
 6. The song that I open tomorrow is the one that I left today.
 7. A verse that I copy or cut, and paste later, is in tune with the rest of my song, whatever I did to the key or the capo in between.
+8. Two spellings of one chord get the same capo advice, and are shifted to the same root.
 
 ## Other rules
 ### Editing
@@ -33,6 +33,7 @@
 
 ### Chords and keys
 - A chord is a root from A to G, with at most one # or b, then a quality made of the usual words and numbers, and perhaps a bass note. Anything else, such as N.C., is refused.
+- A spelling in README.md's table counts as what it means for the capo advice, for guessing the key and for spelling. An m before add, alt or aug is minor, so Dmadd9 is Dm(add9).
 - Chords stay as they were typed until the key or the capo changes.
 - Transposing never writes E#, B#, Cb or Fb. It leads to F# and not Gb, and to Ebm and not D#m.
 - A note outside the key is spelled by its role, so the key of D has Bb, and the key of F has F#dim and A/C#. A chord's own fifth in the bass is written as a fifth, as in Adim/Eb and C+/G#.

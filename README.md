@@ -32,6 +32,22 @@ If you erase a chord's letter, the chord waits over a `_`, and the next word tha
 
 The song's file is text in the style of ChordPro, as in `A[G]mazing [G7]grace`. You can also paste such text into the editor.
 
+## Chord names
+Besides the usual names, these songbook spellings may follow a root, at the prompt, in files, in pasted text and in the list of chords you know. Each is kept as you typed it.
+
+| Spelling | Means |
+|-|-|
+| mi, Min | m |
+| ma, MA, MAJ | maj |
+| △, ∆ | Δ |
+| o7 | dim7 |
+| º | ° |
+| Ø | ø |
+| omit | no |
+| A slash between two numbers, the second perhaps with # or b, as in 7/9 and m7/b5 | 7(9) and m7(b5) |
+
+An o with no 7 isn't a chord, and nor is a double sharp or flat.
+
 ## What's proved
 The proofs reach as far as the editor's methods, which the keys and dialogs call. They cover the calls that return.
 

@@ -10,24 +10,22 @@ pub type Fret = Int where 0 <= it < 12
 // player who knows D can play it for D/F#.
 pub data Shape { root: Pitch, quality: Text }
 
-// The usual word for each other way to write one. They're replaced in this order.
+// What each sign that's left in a chord's meaning stands for.
 const synonyms: List<(Text, Text)> = [
   ("(", ""),
   (")", ""),
   (",", ""),
   ("-", "b"),
   ("+", "#"),
-  ("min", "m"),
-  ("Maj", "maj"),
-  ("M", "maj"),
   ("Δ", "maj"),
-  ("°", "dim"),
 ]
 
-// The one spelling that stands for all the ways to write this quality.
-pub fn usual_quality(quality: Str) -> Text {
+// The one spelling that stands for all the ways to write this chord's quality.
+pub fn usual_quality(chord: Chord) -> Text {
+  var text = chord.meaning()
+
   // A triangle at the end includes the seventh.
-  var text = if quality.trim_suffix(")").ends_with("Δ") { "{quality}7" } else { copy quality }
+  if text.trim_suffix(")").ends_with("Δ") { text.add("7") }
 
   // Anywhere but first, these two signs flatten or sharpen a note. A + at the end sharpens the
   // fifth.
@@ -52,9 +50,9 @@ table written_out(quality: Str) -> Str {
 }
 
 pub fn Shape.of(chord: Chord) -> Shape {
-  claim result.root == chord.root.pitch() and result.quality == usual_quality(chord.quality)
+  claim result.root == chord.root.pitch() and result.quality == usual_quality(chord)
 
-  Shape { root: chord.root.pitch(), quality: usual_quality(chord.quality) }
+  Shape { root: chord.root.pitch(), quality: usual_quality(chord) }
 }
 
 // The different shapes among these chords.
