@@ -1,3 +1,5 @@
+// The notice of what a shift or a change of capo leaves among the words.
+import ./song { tidy_title }
 import ./typist { Typist, capo_on, ctrl, shift_by }
 
 const mixed =
@@ -24,4 +26,65 @@ test "a list that's too long for the line is shown as far as it fits" {
   var user = Typist.opening("[G]la\n" + List.filled_by(40, i => "[H{i}]").join("\n"))
   user.press(shift_by(1))
   expect user.sees("Not shifted: [H0] [H1] [H2]") and user.sees("…\n ^K chord")
+}
+
+// What a song's words may hold, and what the notice should say of it.
+table Part        | text: Str               | named: Str? {
+  chord           | "[D7]la"                | none
+  starred         | "[G*]"                  | "[G*]"
+  under_chord     | "[C][E?]"               | "[E?]"
+  escaped         | `\[Am]`                 | "[Am]"
+  german          | "[H7]"                  | "[H7]"
+  optional        | "[(D)]"                 | "[(D)]"
+  spaced          | "[ (F# ) ]"             | "[ (F# ) ]"
+  two_chords      | "[Am G]"                | "[Am G]"
+  short_word      | "[Do it]"               | "[Do it]"
+  long_name       | "[Cadd8]"               | "[Cadd8]"
+  reopened        | "[so [B!]"              | "[B!]"
+  section         | "[Chorus]"              | none
+  numbered        | "[Bridge 2]"            | none
+  with_colon      | "[End: slowly]"         | none
+  padded          | "[ Coda ]"              | none
+  accented        | "[Début][De\u{301}but]" | none
+  other_capital   | "[N.C.][I]"             | none
+  lower_case      | "[g*]"                  | none
+  two_lines       | "[G*\n]"                | none
+  key             | "\n\{key: A}\n"         | "\{key: A}"
+  indented_key    | "\n \{key:Hm} \n"       | "\{key:Hm}"
+  key_in_words    | "la \{key: A}"          | none
+  other_directive | "\n\{capo: 1}\n"        | none
+  line_end        | "\n"                    | none
+}
+
+type Move = Int where 1 <= it <= 5
+
+test "the notice names each different thing that may be a chord or a key, in the song's order" (
+  parts: List<Part>,
+  distance: Move,
+  is_capo: Bool,
+) {
+  var user = Typist.opening("[G]la\n" + parts.map(part => part.text).join(""))
+  user.press(if is_capo { capo_on(distance) } else { shift_by(-distance) })
+  var named = List<Str>()
+  for part in parts {
+    if part.named is some(name) { named.push_unique(name) }
+  }
+
+  expect user.app.notice == if named.is_empty() { "" } else { "Not shifted: {named.join(" ")}" }
+}
+
+test "each of those is named, or not, when it's the only one" {
+  part = each(Part.all)
+  var user = Typist.opening("[G]la\n{part.text}")
+  user.press(shift_by(1))
+  expect user.app.notice == if part.named is some(name) { "Not shifted: {name}" } else { "" }
+}
+
+// The digit keeps it from being a word such as Chorus.
+test "however a chord's name goes on, it's either shifted or named" (ending: Text) {
+  name = "D7{tidy_title(ending).replace("[", "").replace("]", "").replace("\\", "")}"
+  var user = Typist.opening("[G]la [{name}]di")
+  user.press(shift_by(2))
+  expect user.app.editor.song.chords().any(chord => chord.root.name() == "E")
+    != user.app.notice.starts_with("Not shifted: [D7")
 }
