@@ -48,6 +48,10 @@ Besides the usual names, these songbook spellings may follow a root, at the prom
 
 An o with no 7 isn't a chord, and nor is a double sharp or flat.
 
+No list can be complete. Anything else in square brackets is kept as words, and so is a `{key: …}` line further down, since a song has one key. **A shift or a capo leaves those as they are.** When it moves the chords, the editor says `Not shifted:` and then each different one of these, as far as they fit on the line:
+- Words in square brackets, within one line, that start with a capital from A to H, perhaps after spaces or a `(`. It leaves out those that start with a word of three or more letters that ends at a space, a colon or the closing bracket, such as `[Chorus]` and `[Bridge 2]`. So it doesn't name `[Bbb]` or `[Hmi]` either.
+- A `{key: …}` line among the words.
+
 ## What's proved
 The proofs reach as far as the editor's methods, which the keys and dialogs call. They cover the calls that return.
 
@@ -71,5 +75,6 @@ The proofs reach as far as the editor's methods, which the keys and dialogs call
 - Splitting text into letters, and measuring letters and chords.
 - Choosing where to wrap and where to end a page, and turning rows into the text of the sheet and the screen. Generated songs are read back from both as a singer would read them, with wide letters, waiting chords, page breaks and scrolling. So it's only tested that words and verses stay whole.
 - Reading and writing the names of chords and keys, telling a chord's triad and fifth from its name, whether the guessed key is the one that a musician would name, and which spellings count as one chord for the capo.
+- What the `Not shifted:` notice names, and when it's shown.
 - That a saved song reads back the same, which lines of a file are its heading, and that another program's lines are kept.
 - When a song is saved, including on a failing disk and with two editors on one file, when Ctrl-S may overwrite another's change, and the name of the sheet's file.

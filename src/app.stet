@@ -2,6 +2,7 @@
 import ./capo { Fret }
 import ./chord { Chord }
 import ./editor { Editor }
+import ./left_behind
 import ./lyric { is_pinned }
 import ./sheet
 import ./song { Song }
@@ -44,7 +45,7 @@ pub data App {
   mode: Mode = :writing,
   request: Request? = none,
   saving: Saving = :saved,
-  // A message that stays until the next key.
+  // A message that stays until the next key. If there are two, each has a line.
   notice: Text = "",
   // The first row of the lyric that's on the screen.
   top_row: Size = 0,
@@ -74,6 +75,16 @@ pub fn App.pin_named(edit self, name: Str) {
   } else {
     @notice = "“{name.trim()}” isn't a chord. Try one like G, Am, F#m7, Bbsus4 or D/F#."
   }
+}
+
+pub fn App.transpose(edit self, semitones: Int) {
+  @editor.transpose(semitones)
+  if semitones % 12 != 0 { @notice = left_behind.notice(@editor.song.cells) }
+}
+
+pub fn App.set_capo(edit self, fret: Fret) {
+  if fret != @editor.song.capo { @notice = left_behind.notice(@editor.song.cells) }
+  @editor.set_capo(fret)
 }
 
 // Whether Ctrl-S would be her answer to the warning that the file has changed. A dialog may hide

@@ -57,7 +57,7 @@ pub fn show(edit app: App, picked: Fret?) {
     ])
     if ui.is_pressed(:escape) { app.mode = :writing }
     if is_entered {
-      app.editor.set_capo(Fret(choice))
+      app.set_capo(Fret(choice))
       app.mode = :writing
     }
   })

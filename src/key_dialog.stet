@@ -42,7 +42,7 @@ pub fn show(edit app: App, selected: Size) {
       hints.show([("↑↓", "choose"), ("Enter", "shift"), ("Esc", "back")])
       if ui.is_pressed(:escape) { app.mode = :writing }
       if ui.is_pressed(:enter) {
-        app.editor.transpose(shifts[choice])
+        app.transpose(shifts[choice])
         app.mode = :writing
       }
     },

@@ -81,7 +81,9 @@ fn remember_known_chords(edit state: State) {
   if state.app.known_chords == state.known_chords { return }
   state.known_chords = state.app.known_chords
   storage.save_known_chords(state.known_chords) catch e {
-    state.app.notice = "Your chords won't be remembered: {e}"
+    // The same key may have moved the capo, which has a notice of its own.
+    if not state.app.notice.is_empty() { state.app.notice.add("\n") }
+    state.app.notice.add("Your chords won't be remembered: {e}")
   }
 }
 

@@ -190,6 +190,16 @@ test "she's told if they can't be remembered" with scenarios {
   })
 }
 
+test "that doesn't hide what the capo left behind" with scenarios {
+  on_machine(() => {
+    write_file("song.cho", "[G]la [G*]di\n")
+    process = open()
+    set_free_bytes(0)
+    press(process, "{ctrl('o')} F{up.repeat(11)}{down}\r", "Your chords won't be remembered")
+    expect screen(process).contains("Not shifted: [G*]")
+  })
+}
+
 test "--print writes the sheet, and needs no terminal" with scenarios {
   on_machine(() => {
     write_file("song.cho", "[G]one two [C]three [G]four\n")

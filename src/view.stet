@@ -61,7 +61,8 @@ fn save_warning(app: App) {
 }
 
 fn commands(edit app: App) {
-  ui.label(if app.notice.is_empty() { cursor_hint(app) } else { app.notice }, style: notice_style)
+  notice = if app.notice.is_empty() { cursor_hint(app) } else { app.notice }
+  for line in notice.split('\n') { ui.label(line, style: notice_style) }
   hints.show([
     ("^K", "chord"),
     ("^T", "key"),

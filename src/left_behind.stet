@@ -1,0 +1,42 @@
+// Finds what looks like a chord or a key among the words, where a shift doesn't reach it.
+import unicode
+import ./lyric { Cell }
+
+// Names each different one, in the song's order. It's empty if there are none.
+pub fn notice(cells: [Cell]) -> Text {
+  var found = Set<Text>()
+  for line in cells.split_where(cell => cell is :line_end) {
+    words = words_of(line)
+    trimmed = unicode.trim(words)
+    if trimmed.starts_with("\{key:") and trimmed.ends_with("}") { found.add(trimmed) }
+    for part in words.split('[').list()[1..] {
+      (inside, some(_)) = part.cut(']') else continue
+      if may_be_chord(inside) { found.add("[{inside}]") }
+    }
+  }
+
+  if found.is_empty() { "" } else { "Not shifted: {found.keys().join(" ")}" }
+}
+
+fn words_of(line: [Cell]) -> Text {
+  var words = ""
+  for cell in line {
+    if cell is :letter(text, _) { words.add(text) }
+  }
+
+  words
+}
+
+// It starts with a note, which may be the German H, and not with a word such as Chorus.
+fn may_be_chord(inside: Str) -> Bool {
+  characters = unicode.graphemes(inside).list()
+  start = characters.find_where(each => each != "(" and not is_space(each)) else return false
+  name = characters[start..]
+  letters =
+    name.find_where(each => not each.chars.any(char => unicode.is_letter(char))) else name.size
+  is_word =
+    letters >= 3 and (letters == name.size or name[letters] == ":" or is_space(name[letters]))
+  name[0].bytes is ['A'..='H'] and not is_word
+}
+
+fn is_space(character: Str) -> Bool { unicode.trim(character).is_empty() }
