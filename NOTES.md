@@ -1,11 +1,8 @@
 # Notes
 
 ## Open questions
-- The spec doesn't say what becomes of a chord when its own letter is erased. Here it waits in place for the word that's typed next, so that rewriting never loses it.
-- Does "the most chords she knows" count different chords, or every time that one is played? Here it counts different chords, and a tie goes to the lowest fret.
-- Should a song have more than one key? Here a {key: A} further down is only words, and is out of date after a shift.
-- Should right-to-left lyrics work? Here every line is laid out from the left, so a terminal or a printer that reverses Hebrew or Arabic would part the chords from their letters.
-- Should two editors that both change the list of known chords merge their changes? Here the later one's list replaces the other's, with no warning.
+- Should a singer's name such as [Emma] stay a word? With ma and mi it reads as a chord, E with m and ma, and is shifted. A backslash before the [ keeps it a word.
+- Should the "Not shifted" notice name [Bbb], [Ebb] and [Hmi]? They're words of three letters, so they're left out as [Chorus] is, and stay in the old key with no warning.
 
 ## Rules that must always hold
 1. My chord stays over its letter, whatever I edit elsewhere.
@@ -35,10 +32,11 @@
 - A chord is a root from A to G, with at most one # or b, then a quality made of the usual words and numbers, and perhaps a bass note. Anything else, such as N.C., is refused.
 - A spelling in README.md's table counts as what it means for the capo advice, for guessing the key and for spelling. An m before add, alt or aug is minor, so Dmadd9 is Dm(add9).
 - Chords stay as they were typed until the key or the capo changes.
+- The "Not shifted" notice comes from Ctrl-T and Ctrl-O, and not from undo, redo or pasting. It looks at the song, and not at the clipboard.
 - Transposing never writes E#, B#, Cb or Fb. It leads to F# and not Gb, and to Ebm and not D#m.
 - A note outside the key is spelled by its role, so the key of D has Bb, and the key of F has F#dim and A/C#. A chord's own fifth in the bass is written as a fifth, as in Adim/Eb and C+/G#.
 - With a capo, the chords that are typed, shown and saved are the ones that the hand plays. Shifting the key leaves the capo where it is.
-- The capo advice covers frets 0 to 11. It ignores bass notes, and treats spellings such as A#m6 and Bbmin6, Cmaj9 and CΔ9, or C7#5, C7+5 and C7+, as one chord. Until the user changes the list, she's taken to know twelve open chords.
+- The capo advice covers frets 0 to 11. It counts different chords, however often each is played, and a tie goes to the lowest fret. It ignores bass notes, and treats spellings such as A#m6 and Bbmin6, Cmaj9 and CΔ9, or C7#5, C7+5 and C7+, as one chord. Until the user changes the list, she's taken to know twelve open chords.
 
 ### The sheet
 - A word with two close chords is spread with hyphens, and so is one that has a waiting chord inside it. Wide letters, as in Chinese, are spread with spaces.
@@ -48,6 +46,7 @@
 
 ### Files
 - The song is saved within about a second of a change, and on the way out. Opening it changes nothing.
+- When two editors change the list of known chords, the later list wins.
 - If another program has changed the file, it isn't overwritten until Ctrl-S is pressed under the warning, with no prompt or dialog open. A song that can't be saved at the end is printed on the terminal, and the exit code is 1.
 - Only the directives title, key and capo are read, and only until a line has a chord or repeats one of the three. Other directives, and brackets that don't hold a chord, are kept as words, so transposing leaves them as they are. A file that isn't UTF-8 is refused.
 - In the file, a backslash makes a [, { or \ after it a plain letter. Saving writes one only where it's needed, so another program's `\\` or `\[` may lose a backslash.

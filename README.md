@@ -32,6 +32,8 @@ If you erase a chord's letter, the chord waits over a `_`, and the next word tha
 
 The song's file is text in the style of ChordPro, as in `A[G]mazing [G7]grace`. You can also paste such text into the editor.
 
+Lines are laid out from the left, so right-to-left lyrics aren't supported.
+
 ## Chord names
 Besides the usual names, these songbook spellings may follow a root, at the prompt, in files, in pasted text and in the list of chords you know. Each is kept as you typed it.
 
@@ -74,7 +76,7 @@ The proofs reach as far as the editor's methods, which the keys and dialogs call
 - That undo and redo bring back the count of how far the song has moved, and that other edits leave it alone. Generated sessions check that a song stays in one key through them all.
 - Splitting text into letters, and measuring letters and chords.
 - Choosing where to wrap and where to end a page, and turning rows into the text of the sheet and the screen. Generated songs are read back from both as a singer would read them, with wide letters, waiting chords, page breaks and scrolling. So it's only tested that words and verses stay whole.
-- Reading and writing the names of chords and keys, telling a chord's triad and fifth from its name, whether the guessed key is the one that a musician would name, and which spellings count as one chord for the capo.
+- Reading and writing the names of chords and keys, telling a chord's triad and fifth from its name, whether the guessed key is the one that a musician would name, and which spellings count as one chord, for the capo and for spelling.
 - What the `Not shifted:` notice names, and when it's shown.
 - That a saved song reads back the same, which lines of a file are its heading, and that another program's lines are kept.
 - When a song is saved, including on a failing disk and with two editors on one file, when Ctrl-S may overwrite another's change, and the name of the sheet's file.
