@@ -30,11 +30,11 @@ pub fn show(edit app: App, selected: Size) {
     () => {
       summary = app.editor.song.summary()
       choice = ui.table_list("keys", columns, shifts.size, selected, (row, column) => {
-        shifted = summary.transposed(shifts[row])
+        shift = shifts[row]
         ui.label(match column {
-          0 => (shifted.sounding_key() else panic("it has chords")).name()
-          1 => shift_label(shifts[row])
-          else => shifted.chords().map(chord => chord.name()).join(" ")
+          0 => (summary.transposed(shift).sounding_key() else panic("it has chords")).name()
+          1 => shift_label(shift)
+          else => summary.transposed(shift).chords().map(chord => chord.name()).join(" ")
         })
       })
 
