@@ -1,8 +1,8 @@
 # Notes
 
 ## Open questions
-- Should a singer's name such as [Emma] stay a word? With ma and mi it reads as a chord, E with m and ma, and is shifted. A backslash before the [ keeps it a word.
-- Should the "Not shifted" notice name [Bbb], [Ebb] and [Hmi]? They're words of three letters, so they're left out as [Chorus] is, and stay in the old key with no warning.
+- Should Ctrl-V warn of chord lines that were copied before Ctrl-R pinned them? They're only words, so they're pasted as they were copied, even if the song has been shifted since.
+- Should `||:`, `:||`, `(2x)` and `X2` be marks too? They aren't in the list, so a line of chords that has one is at best doubtful.
 
 ## Rules that must always hold
 1. My chord stays over its letter, whatever I edit elsewhere.
@@ -13,6 +13,7 @@
 6. The song that I open tomorrow is the one that I left today.
 7. A verse that I copy or cut, and paste later, is in tune with the rest of my song, whatever I did to the key or the capo in between.
 8. Two spellings of one chord get the same capo advice, and are shifted to the same root.
+9. Ctrl-R puts each chord over the letter that it stood above, loses no chord or sung word, and moves no chord that I'd pinned.
 
 ## Other rules
 ### Editing
@@ -31,12 +32,25 @@
 ### Chords and keys
 - A chord is a root from A to G, with at most one # or b, then a quality made of the usual words and numbers, and perhaps a bass note. Anything else, such as N.C., is refused.
 - A spelling in README.md's table counts as what it means for the capo advice, for guessing the key and for spelling. An m before add, alt or aug is minor, so Dmadd9 is Dm(add9).
+- Only the spelling ma, straight after the spelling m, needs a number next. So Emma is a word, and Emma7, Emmaj and Emima are chords.
 - Chords stay as they were typed until the key or the capo changes.
 - The "Not shifted" notice comes from Ctrl-T and Ctrl-O, and not from undo, redo or pasting. It looks at the song, and not at the clipboard.
+- It quotes a detail line even if that has a chord over it. To see whether a bracketed word would be a chord with one b less, it leaves out the first b.
 - Transposing never writes E#, B#, Cb or Fb. It leads to F# and not Gb, and to Ebm and not D#m.
 - A note outside the key is spelled by its role, so the key of D has Bb, and the key of F has F#dim and A/C#. A chord's own fifth in the bass is written as a fifth, as in Adim/Eb and C+/G#.
 - With a capo, the chords that are typed, shown and saved are the ones that the hand plays. Shifting the key leaves the capo where it is.
 - The capo advice covers frets 0 to 11. It counts different chords, however often each is played, and a tie goes to the lowest fret. It ignores bass notes, and treats spellings such as A#m6 and Bbmin6, Cmaj9 and CΔ9, or C7#5, C7+5 and C7+, as one chord. Until the user changes the list, she's taken to know twelve open chords.
+
+### Chord lines
+- A label may have spaces before it, and needs none after it. Its word is anything up to a space or a colon that isn't a mark, so `Pre-chorus:` and `1:` are labels, and `||:` isn't.
+- A zero-width space doesn't part items. A waiting chord counts as a pinned one.
+- Columns are counted from the start of the line, as if the window were wide enough not to wrap it.
+- If two names stand above one letter, which takes a letter of three columns or more, the second chord waits just after it.
+- A selected space is a selected letter, and a selected line break isn't. With a selection, Ctrl-R only meets the doubtful lines that hold a selected letter.
+- If Ctrl-R finds no chord line, it reads no detail line and leaves nothing to undo. It still quotes the doubtful lines, and goes to the first.
+- A detail line's key is written as for Ctrl-E. Its colon needs no space after it, any of st, nd, rd and th may follow any fret, and `Capo 0` counts as a line with a capo.
+- Blank lines at the top go whenever a detail line is read. A line that becomes the title isn't quoted as doubtful.
+- The hint after a paste goes by the pasted text alone, and not by the line that it lands in. Ctrl-V gives none.
 
 ### The sheet
 - A word with two close chords is spread with hyphens, and so is one that has a waiting chord inside it. Wide letters, as in Chinese, are spread with spaces.
