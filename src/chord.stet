@@ -51,12 +51,16 @@ fn may_have_slash(before: Str, after: Str) -> Bool {
 
 // Rewrites a quality in the usual words, or returns none if it isn't one.
 fn meaning_of(text: Str) -> Text? {
-  var meaning = "", rest = text
+  var meaning = "", rest = text, previous: Str = ""
   while not rest.is_empty() {
     word = try first_word(rest)
     rest = rest.trim_prefix(word)
     if word == "/" and not may_have_slash(meaning, rest) { return none }
+
+    // This keeps Emma a word.
+    if previous == "m" and word == "ma" and rest.bytes is not ['0'..='9', ..] { return none }
     meaning.add(usual_word(word))
+    previous = word
   }
 
   meaning

@@ -58,6 +58,14 @@ test "words that are nearly chords are still words in a file, and refused at the
   expect user.sees("“{name}” isn't a chord") and user.lyric() == "a"
 }
 
+test "ma after m needs a number next, so Emma is a word in a file, and refused at the prompt" {
+  name = each("Emma", "Emma/G", "Emma(7)", "Emmasus4")
+  var user = Typist.opening("[{name}] [Emma7]a [Emmaj]b")
+  expect user.app.editor.song.chords().map(chord => chord.name()) == ["Emma7", "Emmaj"]
+  user.press("{ctrl('k')}{name}\r")
+  expect user.sees("“{name}” isn't a chord")
+}
+
 // Each part of a name as a songbook may have it, and what that means.
 const triads: List<(Text, Text)> = [
   ("", ""),
@@ -114,6 +122,11 @@ test "however its parts are spelled, a chord gets the same capo advice, key, roo
     for bass in ["", "/G", "/A"] {
       typed = "C#{triad.0}{seventh.0}{ending.0}{bass}"
       meant = "C#{triad.1}{seventh.1}{ending.1}{bass}"
+      if triad.0 == "m" and seventh.0 == "ma" {
+        expect Chord.parse(typed) is none
+        continue
+      }
+
       expect chord_named(typed).name() == typed
       expect (typed, Shape.of(chord_named(typed))) == (typed, Shape.of(chord_named(meant)))
       expect (typed, treatment_of(typed)) == (typed, treatment_of(meant))
