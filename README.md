@@ -48,10 +48,11 @@ Besides the usual names, these songbook spellings may follow a root, at the prom
 | omit | no |
 | A slash between two numbers, the second perhaps with # or b, as in 7/9 and m7/b5 | 7(9) and m7(b5) |
 
-An o with no 7 isn't a chord, and nor is a double sharp or flat.
+An o with no 7 isn't a chord, and nor is a double sharp or flat. After m, ma needs a number next, so Emma7 is a chord and Emma is a word.
 
 No list can be complete. Anything else in square brackets is kept as words, and so is a `{key: …}` line further down, since a song has one key. **A shift or a capo leaves those as they are.** When it moves the chords, the editor says `Not shifted:` and then each different one of these, as far as they fit on the line:
-- Words in square brackets, within one line, that start with a capital from A to H, perhaps after spaces or a `(`. It leaves out those that start with a word of three or more letters that ends at a space, a colon or the closing bracket, such as `[Chorus]` and `[Bridge 2]`. So it doesn't name `[Bbb]` or `[Hmi]` either.
+- Words in square brackets, within one line, that start with a capital from A to H, perhaps after spaces or a `(`. It leaves out those that start with a word of three or more letters that ends at a space, a colon or the closing bracket, such as `[Chorus]` and `[Bridge 2]`.
+- Words in square brackets that would be chords with one b less, or with B for H, such as `[Bbb]` and `[Hmi]`.
 - A `{key: …}` line among the words.
 
 ## What's proved

@@ -79,6 +79,11 @@ pub fn Chord.parse(name: Str) -> Chord? {
   Chord { root, quality: try Quality.of(quality.replace("♯", "#").replace("♭", "b")), bass }
 }
 
+// Among words, a chord's name has to start with a capital, so that "a" and "am" are sung.
+pub fn Chord.parse_capitalized(name: Str) -> Chord? {
+  if name.bytes is ['A'..='G', ..] { Chord.parse(name) } else { none }
+}
+
 fn split_off_bass(text: Str) -> (Str, Note?) {
   (before, after) = text.cut_last('/')
   if after is some(name) and read_note(name) is some((bass, "")) { return (before, bass) }

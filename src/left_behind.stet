@@ -1,5 +1,6 @@
 // Finds what looks like a chord or a key among the words, where a shift doesn't reach it.
 import unicode
+import ./chord { Chord }
 import ./lyric { Cell }
 
 // Names each different one, in the song's order. It's empty if there are none.
@@ -11,7 +12,7 @@ pub fn notice(cells: [Cell]) -> Text {
     if trimmed.starts_with("\{key:") and trimmed.ends_with("}") { found.add(trimmed) }
     for part in words.split('[').list()[1..] {
       (inside, some(_)) = part.cut(']') else continue
-      if may_be_chord(inside) { found.add("[{inside}]") }
+      if may_be_chord(inside) or is_nearly_chord(inside) { found.add("[{inside}]") }
     }
   }
 
@@ -38,5 +39,13 @@ fn may_be_chord(inside: Str) -> Bool {
     letters >= 3 and (letters == name.size or name[letters] == ":" or is_space(name[letters]))
   name[0].bytes is ['A'..='H'] and not is_word
 }
+
+// A double flat or the German H can make a name look like a word, as in Bbb and Hmi.
+fn is_nearly_chord(inside: Str) -> Bool {
+  (inside.cut('b') is (before, some(after)) and is_chord("{before}{after}"))
+    or (inside.has('H') and is_chord(inside.replace("H", "B")))
+}
+
+fn is_chord(name: Str) -> Bool { Chord.parse_capitalized(name) is not none }
 
 fn is_space(character: Str) -> Bool { unicode.trim(character).is_empty() }

@@ -28,6 +28,14 @@ test "a list that's too long for the line is shown as far as it fits" {
   expect user.sees("Not shifted: [H0] [H1] [H2]") and user.sees("…\n ^K chord")
 }
 
+test "a singer's name stays a word, and a double flat or an H is named" {
+  var user = Typist.opening("[Emma] [G]one [Emma7]two [Bbb]a [Hmi]b [Chorus]")
+  user.press(shift_by(2))
+  expect user.lyric() == "[Emma] [A]one [F#mma7]two [Bbb]a [Hmi]b [Chorus]"
+  expect user.app.editor.song.chords().map(chord => chord.name()) == ["A", "F#mma7"]
+  expect user.app.notice == "Not shifted: [Bbb] [Hmi]"
+}
+
 // What a song's words may hold, and what the notice should say of it.
 table Part        | text: Str               | named: Str? {
   chord           | "[D7]la"                | none
@@ -41,6 +49,11 @@ table Part        | text: Str               | named: Str? {
   short_word      | "[Do it]"               | "[Do it]"
   long_name       | "[Cadd8]"               | "[Cadd8]"
   reopened        | "[so [B!]"              | "[B!]"
+  double_flat     | "[Bbb]"                 | "[Bbb]"
+  flat_minor      | "[Ebbmi]"               | "[Ebbmi]"
+  german_minor    | "[Hmi]"                 | "[Hmi]"
+  triple_flat     | "[Bbbb]"                | none
+  singers         | "[Emma][Bob][Hal]"      | none
   section         | "[Chorus]"              | none
   numbered        | "[Bridge 2]"            | none
   with_colon      | "[End: slowly]"         | none

@@ -76,7 +76,7 @@ fn mark_in(text: Str) -> (Mark, Str)? {
   end = try inside.find_in(brackets)
   (name, rest) = (inside[..end], try inside[end..].strip_prefix("]"))
   if name.is_empty() { return (:no_letter, rest) }
-  if name[0] is 'A'..='G' { (:chord(try Chord.parse(name)), rest) } else { none }
+  (:chord(try Chord.parse_capitalized(name)), rest)
 }
 
 fn starts_escape(text: Str) -> Bool { text.bytes is ['\\', '[' | '{' | '\\', ..] }
