@@ -1,13 +1,15 @@
 // Finds what looks like a chord or a key among the words, where a shift doesn't reach it.
 import unicode
 import ./chord { Chord }
+import ./chord_line
 import ./lyric { Cell }
 
 // Names each different one, in the song's order. It's empty if there are none.
 pub fn notice(cells: [Cell]) -> Text {
   var found = Set<Text>()
   for line in cells.split_where(cell => cell is :line_end) {
-    words = words_of(line)
+    if chord_line.kind_of(line) is :chords(_) | :doubtful { found.add(chord_line.quoted(line)) }
+    words = lyric.text_of(line)
     trimmed = unicode.trim(words)
     if trimmed.starts_with("\{key:") and trimmed.ends_with("}") { found.add(trimmed) }
     for part in words.split('[').list()[1..] {
@@ -17,15 +19,6 @@ pub fn notice(cells: [Cell]) -> Text {
   }
 
   if found.is_empty() { "" } else { "Not shifted: {found.keys().join(" ")}" }
-}
-
-fn words_of(line: [Cell]) -> Text {
-  var words = ""
-  for cell in line {
-    if cell is :letter(text, _) { words.add(text) }
-  }
-
-  words
 }
 
 // It starts with a note, which may be the German H, and not with a word such as Chorus.

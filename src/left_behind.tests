@@ -36,37 +36,46 @@ test "a singer's name stays a word, and a double flat or an H is named" {
   expect user.app.notice == "Not shifted: [Bbb] [Hmi]"
 }
 
+test "a line is quoted before anything else from it" {
+  var user = Typist.opening("[G]la [H7]\n[A2 part] G C\nD Em [G*]")
+  user.press(shift_by(2))
+  expect user.app.notice == "Not shifted: [H7] “[A2 part] G C” [A2 part] “D Em [G*]” [G*]"
+}
+
 // What a song's words may hold, and what the notice should say of it.
-table Part        | text: Str               | named: Str? {
-  chord           | "[D7]la"                | none
-  starred         | "[G*]"                  | "[G*]"
-  under_chord     | "[C][E?]"               | "[E?]"
-  escaped         | `\[Am]`                 | "[Am]"
-  german          | "[H7]"                  | "[H7]"
-  optional        | "[(D)]"                 | "[(D)]"
-  spaced          | "[ (F# ) ]"             | "[ (F# ) ]"
-  two_chords      | "[Am G]"                | "[Am G]"
-  short_word      | "[Do it]"               | "[Do it]"
-  long_name       | "[Cadd8]"               | "[Cadd8]"
-  reopened        | "[so [B!]"              | "[B!]"
-  double_flat     | "[Bbb]"                 | "[Bbb]"
-  flat_minor      | "[Ebbmi]"               | "[Ebbmi]"
-  german_minor    | "[Hmi]"                 | "[Hmi]"
-  triple_flat     | "[Bbbb]"                | none
-  singers         | "[Emma][Bob][Hal]"      | none
-  section         | "[Chorus]"              | none
-  numbered        | "[Bridge 2]"            | none
-  with_colon      | "[End: slowly]"         | none
-  padded          | "[ Coda ]"              | none
-  accented        | "[Début][De\u{301}but]" | none
-  other_capital   | "[N.C.][I]"             | none
-  lower_case      | "[g*]"                  | none
-  two_lines       | "[G*\n]"                | none
-  key             | "\n\{key: A}\n"         | "\{key: A}"
-  indented_key    | "\n \{key:Hm} \n"       | "\{key:Hm}"
-  key_in_words    | "la \{key: A}"          | none
-  other_directive | "\n\{capo: 1}\n"        | none
-  line_end        | "\n"                    | none
+table Part        | text: Str                 | named: Str? {
+  chord           | "[D7]la"                  | none
+  starred         | "[G*]"                    | "[G*]"
+  under_chord     | "[C][E?]"                 | "[E?]"
+  escaped         | `\[Am]`                   | "[Am]"
+  german          | "[H7]"                    | "[H7]"
+  optional        | "[(D)]"                   | "[(D)]"
+  spaced          | "[ (F# ) ]"               | "[ (F# ) ]"
+  two_chords      | "[Am G]"                  | "[Am G]"
+  short_word      | "[Do it]"                 | "[Do it]"
+  long_name       | "[Cadd8]"                 | "[Cadd8]"
+  reopened        | "[so [B!]"                | "[B!]"
+  double_flat     | "[Bbb]"                   | "[Bbb]"
+  flat_minor      | "[Ebbmi]"                 | "[Ebbmi]"
+  german_minor    | "[Hmi]"                   | "[Hmi]"
+  triple_flat     | "[Bbbb]"                  | none
+  singers         | "[Emma][Bob][Hal]"        | none
+  section         | "[Chorus]"                | none
+  numbered        | "[Bridge 2]"              | none
+  with_colon      | "[End: slowly]"           | none
+  padded          | "[ Coda ]"                | none
+  accented        | "[Début][De\u{301}but]"   | none
+  other_capital   | "[N.C.][I]"               | none
+  lower_case      | "[g*]"                    | none
+  two_lines       | "[G*\n]"                  | none
+  key             | "\n\{key: A}\n"           | "\{key: A}"
+  indented_key    | "\n \{key:Hm} \n"         | "\{key:Hm}"
+  key_in_words    | "la \{key: A}"            | none
+  other_directive | "\n\{capo: 1}\n"          | none
+  chord_line      | "\n  D \u{a0} Em \n"      | "“D Em”"
+  doubtful_line   | "\nG   C   G*  (D)\n"     | "“G C G* (D)”"
+  tuning          | "\nTuning: E A D G B E\n" | none
+  line_end        | "\n"                      | none
 }
 
 type Move = Int where 1 <= it <= 5

@@ -59,6 +59,16 @@ pub fn cells_of(text: Str) -> List<Cell> {
 
 pub fn chords_in(cells: [Cell]) -> List<Chord> { cells.filter_map(cell => cell.chord()) }
 
+// The letters of a line, or of a part of one, without their chords.
+pub fn text_of(cells: [Cell]) -> Text {
+  var words = ""
+  for cell in cells {
+    if cell is :letter(text, _) { words.add(text) }
+  }
+
+  words
+}
+
 // Where the line that holds the position `at` starts.
 pub fn line_start(cells: [Cell], at: Size) -> Size {
   if cells[..at].find_last_where(cell => cell is :line_end) is some(end) { end + 1 } else { 0 }

@@ -1,0 +1,116 @@
+// Tells a line of chord names, as a printed sheet has above its words, from any other line.
+import unicode
+import ./chord { Chord }
+import ./layout { letter_width }
+import ./lyric { Cell, text_of }
+
+// A chord, and the column that its name starts in.
+pub data Placed { chord: Chord, column: Size }
+
+pub data ChordLine {
+  chords: List<Placed>,
+  // The label and the marks in their columns, with spaces for the names and none at the end.
+  rest: List<Cell>,
+  has_label: Bool,
+}
+
+pub type Kind =
+  | chords(ChordLine)
+  // It's mostly chord names, but has something else too.
+  | doubtful
+  // It's blank, or only a label.
+  | wordless
+  | already_pinned
+  | words
+
+pub fn kind_of(line: [Cell]) -> Kind {
+  if line.any(cell => cell.chord() is not none) { return :already_pinned }
+  label = line[..label_size(line)]
+  runs = line[label.size..].chunks_by(cell => is_gap(cell))
+  if runs.all(run => is_gap(run[0])) { return :wordless }
+  if unicode.trim(text_of(label)).lower_ascii() is "tuning:" | "key:" { return :words }
+
+  var names = 0, others = 0
+  for run in runs {
+    if is_gap(run[0]) { continue }
+    item = text_of(run)
+    if Chord.parse_capitalized(item) is not none {
+      names += 1
+    } else if not is_mark(item) {
+      others += 1
+    }
+  }
+
+  if names >= 1 and others == 0 { return :chords(take_apart(label, runs)) }
+  if names >= 2 and names >= others { :doubtful } else { :words }
+}
+
+// Each run is an item, or the spaces beside one.
+fn take_apart(label: [Cell], runs: [[Cell]]) -> ChordLine {
+  var chords = List<Placed>(), rest = copy label, column = width_of(label)
+  for run in runs {
+    width = width_of(run)
+    if Chord.parse_capitalized(text_of(run)) is some(chord) {
+      chords.push(Placed { chord, column })
+      rest.grow_by(width, :letter(" ", none))
+    } else {
+      rest.extend(run)
+    }
+
+    column += width
+  }
+
+  while rest.last() is some(last) and is_gap(last) { _ = rest.pop() }
+  ChordLine { chords, rest, has_label: not label.is_empty() }
+}
+
+fn width_of(cells: [Cell]) -> Size { cells.sum(cell => letter_width(cell)) }
+
+// Unlike wrapping, this counts a no-break space, with which web pages line their chords up.
+fn is_gap(cell: Cell) -> Bool { cell is :letter(text, _) and unicode.trim(text).is_empty() }
+
+fn is_mark(item: Str) -> Bool {
+  item is "|" | "||" | "|:" | ":|" | "/" | "-" | "%" | "N.C." or is_repeat_count(item)
+}
+
+fn is_repeat_count(item: Str) -> Bool {
+  count = if item.strip_prefix("(x") is some(inside) {
+    inside.strip_suffix(")")
+  } else {
+    item.strip_prefix("x") else item.strip_suffix("x")
+  }
+
+  count is some(digits) and is_number(digits)
+}
+
+fn is_number(text: Str) -> Bool {
+  not text.is_empty() and text.bytes.all(byte => byte.is_digit())
+}
+
+// How many cells the label takes, with any spaces before it. It's 0 if there's none.
+fn label_size(line: [Cell]) -> Size {
+  start = skip(line, 0, cell => is_gap(cell))
+  max(bracketed_label_end(line, start) else 0, colon_label_end(line, start) else 0)
+}
+
+fn bracketed_label_end(line: [Cell], start: Size) -> Size? {
+  if line.get(start) is not some(:letter("[", _)) { return none }
+  (try line.find_where(cell => cell is :letter("]", _))) + 1
+}
+
+fn colon_label_end(line: [Cell], start: Size) -> Size? {
+  word_end = skip(line, start, cell => not is_gap(cell) and cell is not :letter(":", _))
+  number_start = skip(line, word_end, cell => is_gap(cell))
+  number_end = skip(line, number_start, cell => cell is :letter(text, _) and is_number(text))
+  colon = if number_end > number_start { number_end } else { word_end }
+  if line.get(colon) is not some(:letter(":", _)) { return none }
+  if word_end == start or is_mark(text_of(line[start..word_end])) { none } else { colon + 1 }
+}
+
+// Where the run of such cells from `from` on ends.
+fn skip(line: [Cell], from: Size, matches: fn(Cell) -> Bool) -> Size {
+  if line[from..].find_where(cell => not matches(cell)) is some(n) { from + n } else { line.size }
+}
+
+// A line as a notice shows it.
+pub fn quoted(line: [Cell]) -> Text { "“{unicode.words(text_of(line)).join(" ")}”" }
