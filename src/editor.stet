@@ -8,6 +8,7 @@ import ./layout
 import ./lyric { Cell, chords_in, is_pinned, is_unpinned, only_changes, words_in }
 import ./motion { Motion }
 import ./note { Pitch, moved_by }
+import ./pinning { Report }
 import ./song { Song, is_brought_along, is_in_new_key, is_transposed, same_details }
 
 // Edits of one kind in a row are undone together.
@@ -263,6 +264,19 @@ pub fn Editor.unpin(edit self) {
   @begin_edit()
   lyric.unpin(edit @song.cells, from, to)
   @place_cursor(from)
+}
+
+// Pins the chord lines that hold a selected letter, or else all of them.
+pub fn Editor.pin_chord_lines(edit self) -> Report {
+  (from, to) = if @has_selection() { @selection() } else { (0, @song.cells.size) }
+  (cells, report) = pinning.pin_lines(@song.cells, from, to)
+  if report.count > 0 {
+    @begin_edit()
+    @song.cells = cells
+  }
+
+  if report.cursor is some(at) { @place_cursor(at) }
+  report
 }
 
 // Copying and cutting take the selection, or else the cursor's whole line.

@@ -55,3 +55,6 @@ pub fn Typist.sees(edit self, text: Str) -> Bool {
 }
 
 pub fn Typist.lyric(self) -> Text { notation_of(@app.editor.song.cells) }
+
+// The song as its file would hold it, less the last line break.
+pub fn Typist.file(self) -> Text { song_file.write(@app.editor.song).trim_suffix("\n") }

@@ -74,6 +74,7 @@ fn commands(edit app: App) {
     ("^Q", "quit"),
   ])
   if is_ctrl('k') { app.mode = :naming_chord("") }
+  if is_ctrl('r') { app.notice = app.editor.pin_chord_lines().notice() }
   if is_ctrl('t') { key_dialog.open(edit app) }
   if is_ctrl('o') { capo_dialog.open(edit app) }
   if is_ctrl('e') { details_dialog.open(edit app) }

@@ -1,0 +1,115 @@
+// Turns chord lines, which are only words, into chords that are pinned to letters.
+import ./chord_line { Kind, Placed }
+import ./layout { letter_width }
+import ./lyric { Cell }
+
+pub data Report {
+  // How many chords were pinned.
+  count: Size = 0,
+  // Each different doubtful line that was met, in quotes.
+  doubtful: List<Text> = [],
+  // The start of the first of those, or else the first new chord.
+  cursor: Size? = none,
+}
+
+pub fn Report.notice(self) -> Text {
+  outcome: Text = match @count {
+    0 => "No chord lines found."
+    1 => "Pinned 1 chord."
+    else => "Pinned {@count} chords."
+  }
+
+  if @doubtful.is_empty() { outcome } else { "{outcome} Not read: {@doubtful.join(" ")}" }
+}
+
+type Line { cells: [Cell], kind: Kind, is_chosen: Bool }
+
+// A line is chosen if it has any of the cells from `from` up to `to`.
+fn lines_of(cells: [Cell], from: Size, to: Size) -> List<Line> {
+  var lines = List<Line>(), start = 0
+  for line in cells.split_where(cell => cell is :line_end) {
+    is_chosen = max(from, start) < min(to, start + line.size)
+    lines.push(Line { cells: line, kind: chord_line.kind_of(line), is_chosen })
+    start += line.size + 1
+  }
+
+  lines
+}
+
+// Pins the chord lines that have any of the cells from `from` up to `to`.
+pub fn pin_lines(cells: [Cell], from: Size, to: Size) -> (List<Cell>, Report) {
+  lines = lines_of(cells, from, to)
+  var pinned = List<Cell>(), count: Size = 0, doubtful = Set<Text>()
+  var first_doubtful: Size? = none, first_chord: Size? = none
+  for at, line in lines {
+    if line.is_chosen and line.kind is :chords(found) { count += found.chords.size }
+    if line.is_chosen and line.kind is :doubtful {
+      doubtful.add(chord_line.quoted(line.cells))
+      first_doubtful = first_doubtful else pinned.size
+    }
+
+    now = rewritten(lines, at) else continue
+    if first_chord is none and line.kind is not :already_pinned {
+      first_chord = now.find_where(cell => cell.chord() is not none).map(n => pinned.size + n)
+    }
+
+    pinned.append(now)
+    if at + 1 < lines.size { pinned.push(:line_end) }
+  }
+
+  (pinned, Report { count, doubtful: doubtful.keys(), cursor: first_doubtful else first_chord })
+}
+
+// What the line at `at` becomes, or none if it goes.
+fn rewritten(lines: [Line], at: Size) -> List<Cell>? {
+  line = lines[at]
+  if line.is_chosen and line.kind is :chords(found) {
+    if handed_down(lines, at) is none { return pin_over(found.rest, found.chords) }
+    return if found.rest.is_empty() { none } else { found.rest }
+  }
+
+  if handed_down(lines, at - 1) is some(chords) {
+    pin_over(line.cells, chords)
+  } else {
+    copy line.cells
+  }
+}
+
+// The chords that the line at `at` gives to the next. A chord line that gives none stands alone.
+fn handed_down(lines: [Line], at: Int) -> [Placed]? {
+  (line, next) = (try lines.get(at), try lines.get(at + 1))
+  :chords(found) = line.kind else return none
+  if line.is_chosen and not found.has_label and next.kind is :words {
+    found.chords[..]
+  } else {
+    none
+  }
+}
+
+// Puts each chord over the letter that covers its column, in words that have no chords yet.
+fn pin_over(words: [Cell], chords: [Placed]) -> List<Cell> {
+  var cells = List<Cell>(), column = 0, next: Size = 0
+  for cell in words {
+    width = letter_width(cell)
+
+    // A very wide letter may be under two names. It has room for one, so the other waits after it.
+    while width > 0 and next < chords.size and chords[next].column < column {
+      cells.push(:waiting(chords[next].chord))
+      next += 1
+    }
+
+    column += width
+    if width > 0
+        and next < chords.size
+        and chords[next].column < column
+        and cell is :letter(text, _) {
+      cells.push(:letter(text, chords[next].chord))
+      next += 1
+    } else {
+      cells.push(cell)
+    }
+  }
+
+  for placed in chords[next..] { cells.push(:waiting(placed.chord)) }
+  cells
+}
