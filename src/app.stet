@@ -1,11 +1,13 @@
 // The state of the interface. This module knows nothing about the screen or the keys.
 import ./capo { Fret }
 import ./chord { Chord }
+import ./chord_line { is_chord_line }
 import ./editor { Editor }
 import ./left_behind
-import ./lyric { is_pinned }
+import ./lyric { Cell, is_pinned }
 import ./sheet
 import ./song { Song }
+import ./song_file
 
 // The open chords that a guitarist learns first.
 const first_chords = "C D E G A Am Dm Em A7 D7 E7 G7"
@@ -51,7 +53,21 @@ pub data App {
   top_row: Size = 0,
 }
 
-pub fn App.new(take song: Song) -> App { App { editor: Editor.new(song) } }
+pub fn App.new(take song: Song) -> App {
+  App { notice: pinning_hint(song.cells), editor: Editor.new(song) }
+}
+
+// Adds text that was pasted from outside the editor.
+pub fn App.paste_text(edit self, text: Str) {
+  cells = song_file.read_cells(text)
+  @editor.insert(cells)
+  @notice = pinning_hint(cells)
+}
+
+fn pinning_hint(cells: [Cell]) -> Text {
+  has_chord_line = cells.split_where(cell => cell is :line_end).any(line => is_chord_line(line))
+  if has_chord_line { "Ctrl-R pins chord lines to the words." } else { "" }
+}
 
 // Closes the prompt or the dialog, and drops what was typed in it.
 pub fn App.back_out(edit self) {

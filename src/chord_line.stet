@@ -45,6 +45,8 @@ pub fn kind_of(line: [Cell]) -> Kind {
   if names >= 2 and names >= others { :doubtful } else { :words }
 }
 
+pub fn is_chord_line(line: [Cell]) -> Bool { kind_of(line) is :chords(_) }
+
 // Each run is an item, or the spaces beside one.
 fn take_apart(label: [Cell], runs: [[Cell]]) -> ChordLine {
   var chords = List<Placed>(), rest = copy label, column = width_of(label)

@@ -67,6 +67,22 @@ test "a change to just the title, the key or the capo is there the next time" wi
   })
 }
 
+test "a pasted sheet is saved as it is, and has the same hint until it's pinned" with scenarios {
+  on_machine(() => {
+    hint = "Ctrl-R pins chord lines to the words."
+    first = open("new.cho")
+    press(first, "\x1b[200~[Verse 1]\r G      G7\rAmazing grace\x1b[201~", hint)
+    expect quit(first) == 0 and read_file("new.cho") == "[Verse 1]\n G      G7\nAmazing grace\n"
+
+    second = open("new.cho")
+    _ = tasks.sleep(2s)
+    expect screen(second).contains(hint)
+    press(second, ctrl('r'), "Pinned 2 chords.")
+    expect quit(second) == 0 and read_file("new.cho") == "[Verse 1]\nA[G]mazing [G7]grace\n"
+    expect not screen(open("new.cho")).contains(hint)
+  })
+}
+
 test "looking at a song changes no file" with scenarios {
   on_machine(() => {
     write_file("song.cho", "\{title:Hey}\r\nla")

@@ -7,7 +7,6 @@ import ./editor { Editor }
 import ./layout { Row }
 import ./lyric { Cell }
 import ./motion { Motion }
-import ./song_file
 
 pub const chord_style = Style { color: :cyan, bold: true }
 const waiting_style = Style { color: :yellow, bold: true }
@@ -20,10 +19,13 @@ pub fn show(edit app: App) {
   ui.with_size((columns, height) => {
     width = max(columns - 2 * margin, 1)
     if app.mode is :writing {
-      ui.on_event(event => if event is :mouse(mouse) {
-        handle_mouse(edit app, mouse, width)
-      } else {
-        handle_key(edit app.editor, event, width, height)
+      ui.on_event(event => match event {
+        :mouse(mouse) => handle_mouse(edit app, mouse, width)
+        :paste(text) => {
+          app.paste_text(text)
+          true
+        }
+        else => handle_key(edit app.editor, event, width, height)
       })
     }
 
@@ -61,7 +63,6 @@ fn handle_key(edit editor: Editor, event: Event, width: Size, height: Size) -> B
     :key(:page_up, mods) => editor.move_by_rows(-rows_per_page, width, mods.has_shift)
     :key(:page_down, mods) => editor.move_by_rows(rows_per_page, width, mods.has_shift)
     :key(key, mods) => editor.move(motion_for(key, mods.has_ctrl) else return false, mods.has_shift)
-    :paste(text) => editor.insert(song_file.read_cells(text))
     else => return false
   }
 

@@ -22,8 +22,14 @@ const pinned_grace = """
   That [Em]saved a wretch like[D] me[D7][G]
   """
 
+const hint = "Ctrl-R pins chord lines to the words."
+
+fn paste(text: Str) -> Text { "\x1b[200~{text}\x1b[201~" }
+
 test "Ctrl-R pins each chord to the letter under it, and one Ctrl-Z undoes that" {
-  var user = Typist.opening(grace)
+  var user = Typist()
+  user.press(paste(grace))
+  expect user.sees(hint) and user.file() == grace and user.app.editor.song.chords().is_empty()
   user.press(ctrl('r'))
   expect user.sees("\n Pinned 8 chords.\n") and user.file() == pinned_grace
   expect user.app.editor.cursor == "[Verse 1]\nA".size
@@ -33,6 +39,15 @@ test "Ctrl-R pins each chord to the letter under it, and one Ctrl-Z undoes that"
   expect user.file() == grace
   user.press(ctrl('y'))
   expect user.file() == pinned_grace
+}
+
+test "there's a hint only if the file or the pasted text itself has a chord line" {
+  text = each("la", "G C la", "[G]la", "Capo 2", "Tuning: E A D G B E")
+  expect Typist.opening(text).app.notice == ""
+  var user = Typist.opening(grace)
+  expect user.sees(hint)
+  user.press(each(paste(text), "{down}{ctrl('c')}{ctrl('v')}"))
+  expect user.app.notice == ""
 }
 
 test "a chord line with a label, or with no words to go over, takes its own chords" {
