@@ -2,14 +2,18 @@
 import unicode
 import ./chord { Chord }
 import ./chord_line
+import ./detail_line { Details }
 import ./lyric { Cell }
 
 // Names each different one, in the song's order. It's empty if there are none.
 pub fn notice(cells: [Cell]) -> Text {
   var found = Set<Text>()
   for line in cells.split_where(cell => cell is :line_end) {
-    if chord_line.kind_of(line) is :chords(_) | :doubtful { found.add(chord_line.quoted(line)) }
     words = lyric.text_of(line)
+    if chord_line.kind_of(line) is :chords(_) | :doubtful or Details.parse(words) is not none {
+      found.add(chord_line.quoted(line))
+    }
+
     trimmed = unicode.trim(words)
     if trimmed.starts_with("\{key:") and trimmed.ends_with("}") { found.add(trimmed) }
     for part in words.split('[').list()[1..] {

@@ -75,6 +75,7 @@ table Part        | text: Str                 | named: Str? {
   chord_line      | "\n  D \u{a0} Em \n"      | "“D Em”"
   doubtful_line   | "\nG   C   G*  (D)\n"     | "“G C G* (D)”"
   tuning          | "\nTuning: E A D G B E\n" | none
+  detail_line     | "\nKey  of G\n"           | "“Key of G”"
   line_end        | "\n"                      | none
 }
 

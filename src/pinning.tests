@@ -114,6 +114,8 @@ test "with a selection, just the chord lines that hold a selected letter are pin
   user.press("{down}{shift_right}{ctrl('r')}")
   expect user.app.notice == "Pinned 2 chords."
   expect user.file() == "Capo 2\n[G]one [C]two\nD   Em\nred sky"
+  user.press(shift_by(1))
+  expect user.app.notice == "Not shifted: “Capo 2” “D Em”"
 }
 
 test "selecting the words and the line breaks around them chooses no other line" {
