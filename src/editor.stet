@@ -2,6 +2,7 @@
 import unicode
 import ./capo { Fret }
 import ./chord { Chord }
+import ./heading
 import ./history { Direction, History, Standing }
 import ./key { Key }
 import ./layout
@@ -268,13 +269,11 @@ pub fn Editor.unpin(edit self) {
 
 // Pins the chord lines that hold a selected letter, or else all of them.
 pub fn Editor.pin_chord_lines(edit self) -> Report {
+  @begin_edit()
+  if not @has_selection() { heading.read(edit @song) }
   (from, to) = if @has_selection() { @selection() } else { (0, @song.cells.size) }
   (cells, report) = pinning.pin_lines(@song.cells, from, to)
-  if report.count > 0 {
-    @begin_edit()
-    @song.cells = cells
-  }
-
+  @song.cells = cells
   if report.cursor is some(at) { @place_cursor(at) }
   report
 }
