@@ -24,6 +24,8 @@ pub type Kind =
   | words
 
 pub fn kind_of(line: [Cell]) -> Kind {
+  claim (result is :already_pinned) == line.any(cell => cell.chord() is not none)
+
   if line.any(cell => cell.chord() is not none) { return :already_pinned }
   label = line[..label_size(line)]
   runs = line[label.size..].chunks_by(cell => is_gap(cell))

@@ -269,6 +269,18 @@ pub fn Editor.unpin(edit self) {
 
 // Pins the chord lines that hold a selected letter, or else all of them.
 pub fn Editor.pin_chord_lines(edit self) -> Report {
+  // A detail line never changes a detail that she has set, or how her own chords sound.
+  spec was = old @song
+  claim if old @has_selection()
+      or was.stated_key is not none
+      or was.capo > 0
+      or not chords_in(was.cells).is_empty() {
+    same_details(@song, was)
+  }
+
+  claim was.title.is_empty() or @song.title == was.title
+  claim has_counted_move(old self, self, 0)
+
   @begin_edit()
   if not @has_selection() { heading.read(edit @song) }
   (from, to) = if @has_selection() { @selection() } else { (0, @song.cells.size) }

@@ -2,12 +2,19 @@
 import unicode
 import ./chord_line { is_chord_line }
 import ./detail_line { Details }
-import ./lyric { Cell, text_of }
+import ./lyric { Cell, chords_in, text_of }
 import ./song { Song, tidy_title }
 
 // Reads one detail line from above the first chord line, and removes what it has read. It leaves a
 // song that already has chords, a key or a capo alone, since the line may not be about those.
 pub fn read(edit song: Song) {
+  spec was = old song
+  claim if was.stated_key is not none or was.capo > 0 or not chords_in(was.cells).is_empty() {
+    song == was
+  }
+
+  claim was.title.is_empty() or song.title == was.title
+
   if song.stated_key is not none or song.capo > 0 { return }
   if song.cells.any(cell => cell.chord() is not none) { return }
   var lines = lines_above_chords(song.cells)

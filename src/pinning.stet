@@ -1,7 +1,8 @@
 // Turns chord lines, which are only words, into chords that are pinned to letters.
 import ./chord_line { Kind, Placed }
 import ./layout { letter_width }
-import ./lyric { Cell }
+import ./lyric { Cell, chords_in, words_in }
+import ./chord { Chord }
 
 pub data Report {
   // How many chords were pinned.
@@ -23,6 +24,7 @@ pub fn Report.notice(self) -> Text {
 }
 
 type Line { cells: [Cell], kind: Kind, is_chosen: Bool }
+  claim (@kind is :already_pinned) == @cells.any(cell => cell.chord() is not none)
 
 // A line is chosen if it has any of the cells from `from` up to `to`.
 fn lines_of(cells: [Cell], from: Size, to: Size) -> List<Line> {
@@ -62,6 +64,25 @@ pub fn pin_lines(cells: [Cell], from: Size, to: Size) -> (List<Cell>, Report) {
 
 // What the line at `at` becomes, or none if it goes.
 fn rewritten(lines: [Line], at: Size) -> List<Cell>? {
+  spec was = lines[at]
+  claim if was.cells.any(cell => cell.chord() is not none) {
+    result is some(now) and now == was.cells
+  }
+
+  claim if was.is_chosen and was.kind is :chords(found) {
+    if handed_down(lines, at) is none {
+      result is some(now) and is_pinned_over(now, found.rest, found.chords)
+    } else {
+      lines.get(at + 1) is some(next) and next.kind is :words and (result else []) == found.rest
+    }
+  } else if handed_down(lines, at - 1) is not none {
+    lines[at - 1].kind is :chords(above)
+      and result is some(now)
+      and is_pinned_over(now, was.cells, above.chords)
+  } else {
+    result is some(now) and now == was.cells
+  }
+
   line = lines[at]
   if line.is_chosen and line.kind is :chords(found) {
     if handed_down(lines, at) is none { return pin_over(found.rest, found.chords) }
@@ -86,14 +107,54 @@ fn handed_down(lines: [Line], at: Int) -> [Placed]? {
   }
 }
 
-// Puts each chord over the letter that covers its column, in words that have no chords yet.
+// The columns that the words took before any chord waited among them.
+spec fn columns_of(cells: [Cell]) -> Int { cells.sum(cell => word_columns(cell)) }
+
+spec fn word_columns(cell: Cell) -> Int {
+  if cell is :waiting(_) { 0 } else { letter_width(cell) }
+}
+
+// The first of the chords whose names start in the columns from `from` up to `to`.
+spec fn chord_above(chords: [Placed], from: Int, to: Int) -> Chord? {
+  chords[try chords.find_where(placed => from <= placed.column < to)].chord
+}
+
+spec fn are_in_their_columns(cells: [Cell], chords: [Placed]) -> Bool {
+  every at in 0..cells.size {
+    if cells[at] is :letter(_, chord) {
+      start = columns_of(cells[..at])
+      chord == chord_above(chords, start, start + letter_width(cells[at]))
+    }
+  }
+}
+
+// `cells` has just these words and these chords, in order, and each letter has the chord that stood
+// above it. So any other chord is waiting.
+spec fn is_pinned_over(cells: [Cell], words: [Cell], chords: [Placed]) -> Bool {
+  words_in(cells) == words_in(words)
+    and chords_in(cells) == chords.map(placed => placed.chord)
+    and are_in_their_columns(cells, chords)
+}
+
+// Puts each chord over the letter that covers its column.
 fn pin_over(words: [Cell], chords: [Placed]) -> List<Cell> {
+  require every cell in words { cell is :letter(_, none) }
+  require chords.is_sorted_by(placed => placed.column)
+  claim is_pinned_over(result, words, chords)
+
   var cells = List<Cell>(), column = 0, next: Size = 0
-  for cell in words {
+  for at, cell in words {
+    invariant next <= chords.size and every i in 0..next { chords[i].column < column }
+    invariant column == columns_of(cells) and are_in_their_columns(cells, chords)
+    invariant words_in(cells) == words_in(words[..at])
+    invariant chords_in(cells) == chords[..next].map(placed => placed.chord)
+
     width = letter_width(cell)
 
     // A very wide letter may be under two names. It has room for one, so the other waits after it.
     while width > 0 and next < chords.size and chords[next].column < column {
+      invariant column == columns_of(cells)
+
       cells.push(:waiting(chords[next].chord))
       next += 1
     }
