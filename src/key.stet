@@ -228,12 +228,16 @@ pub proof fn guess_follows(before: [Chord], after: [Chord], semitones: Int, from
   spec fit = best_fit(outline_of(before, before[0].root.pitch()))
   prove from.is_minor == fit.is_minor
     and (from.tonic.pitch() - fit.tonic.pitch() - before[0].root.pitch()) % 12 == 0
+
+  // There are still chords, so there's a guess.
   prove guess(after) is not none
   if guess(after) is some(found) {
     prove found.is_minor == fit.is_minor
       and (found.tonic.pitch() - fit.tonic.pitch() - after[0].root.pitch()) % 12 == 0
     prove (after[0].root.pitch() - before[0].root.pitch() - semitones) % 12 == 0
     prove found.is_minor == target.is_minor and found.tonic.pitch() == target.tonic.pitch()
+
+    // Its name is the usual one, or that of a root which was spelled for the new key.
     prove has_usual_name(found) or suits(found.tonic, target)
     has_one_name(found, target)
   }
