@@ -19,6 +19,7 @@ Type the words, move to a letter with the arrows or the mouse, press Ctrl-K, and
 | Key | What it does |
 |-|-|
 | Ctrl-K, Ctrl-D | Put a chord over the letter at the cursor, or remove it |
+| Ctrl-R | Pin chord lines to the words under them: all of them, or those that hold a selected letter |
 | Tab, Shift-Tab | Go to the next chord, or the one before |
 | Ctrl-T | Shift the song into another key |
 | Ctrl-O | List the chords you know, and choose a capo position. The list is kept in ~/.config/chords |
@@ -33,6 +34,21 @@ If you erase a chord's letter, the chord waits over a `_`, and the next word tha
 The song's file is text in the style of ChordPro, as in `A[G]mazing [G7]grace`. You can also paste such text into the editor.
 
 Lines are laid out from the left, so right-to-left lyrics aren't supported.
+
+## Sheets with chords above the words
+When you open or paste such a sheet, its chord lines are only words. Ctrl-R pins each chord to the letter or space under the start of its name, and one Ctrl-Z undoes that. Chords past the end of the words wait there.
+
+- **A chord line** has only chord names, each starting with a capital, apart from a label and marks, which stay where they are.
+  - A label starts the line, as `[Chorus]`, `Intro:` or `Verse 2:` does. Lines labeled `Tuning:` or `Key:` aren't chord lines, and nor is one that has a pinned chord.
+  - The marks are `|`, `||`, `|:`, `:|`, `/`, `-`, `%`, `N.C.` and repeat counts such as `x2`, `2x` and `(x2)`.
+- **It keeps its own chords** if it has a label, or if the next line is missing, blank, only a label, a chord line or doubtful, or already has a chord.
+- **A doubtful line** has other items too, but at least two names, and no fewer names than others. Ctrl-R leaves it, quotes it after `Not read:`, and puts the cursor on the first one, for you to mend.
+- **A detail line** is one like `Capo 2`, `Capo: 2nd fret`, `Key of G`, `Key: G` or `Key of Bb, capo 3 (play in G)`. With nothing selected, in a song with no chords, key or capo yet, Ctrl-R reads one from above the first chord line: the first with a capo, or else the first. It sets what the line names, and moves no chord. If that's the second line and starts `Key of`, the first becomes the title, unless there is one. What was read goes, and so do any blank lines that are then at the top.
+
+It has limits:
+- A lyric line that's only chord names, such as `A`, is taken for chords.
+- A tab is one space, so chords that were lined up with tabs will be over other letters.
+- A printed sheet's hyphens and wrapping stay in the words.
 
 ## Chord names
 Besides the usual names, these songbook spellings may follow a root, at the prompt, in files, in pasted text and in the list of chords you know. Each is kept as you typed it.
@@ -51,12 +67,13 @@ Besides the usual names, these songbook spellings may follow a root, at the prom
 An o with no 7 isn't a chord, and nor is a double sharp or flat. After m, ma needs a number next, so Emma7 is a chord and Emma is a word.
 
 No list can be complete. Anything else in square brackets is kept as words, and so is a `{key: …}` line further down, since a song has one key. **A shift or a capo leaves those as they are.** When it moves the chords, the editor says `Not shifted:` and then each different one of these, as far as they fit on the line:
+- Each chord line, doubtful line and detail line among the words, in quotes.
 - Words in square brackets, within one line, that start with a capital from A to H, perhaps after spaces or a `(`. It leaves out those that start with a word of three or more letters that ends at a space, a colon or the closing bracket, such as `[Chorus]` and `[Bridge 2]`.
 - Words in square brackets that would be chords with one b less, or with B for H, such as `[Bbb]` and `[Hmi]`.
 - A `{key: …}` line among the words.
 
 ## What's proved
-The proofs reach as far as the editor's methods, which the keys and dialogs call. They cover the calls that return.
+The proofs reach as far as the editor's methods, which the keys and dialogs call, except that Ctrl-R's pinning is proved a line at a time. They cover the calls that return.
 
 - **Editing.** Typing, erasing, cutting, pasting and pinning or removing a chord leave every letter elsewhere under the chord that it had, and leave the title, the stated key and the capo alone. Moving the cursor changes nothing in the song.
   - Typing puts just that character in the words, in place of any selection, and loses no chord.
@@ -64,6 +81,9 @@ The proofs reach as far as the editor's methods, which the keys and dialogs call
   - Pinning puts the chord at the cursor, past any characters that take no column, and removing takes every chord in the selection or at the cursor. Neither changes the words.
   - Cutting and copying put the selection or the cursor's line on the clipboard, with its chords. Pasting puts in just those letters, with every root and bass note moved by the editor's count of how far the song has moved, and spelled for the song's key, or for their own if it has none.
   - That count starts from nothing at a copy or a cut. A shift or a change of capo adds just its own move, and pasting or correcting the key adds nothing.
+- **Ctrl-R** leaves a line that has a pinned chord as it is, and so any other that isn't a chosen chord line or given one's chords.
+  - The chords that were found in a chosen chord line all go, in order, to that line or the next. Each letter there gets the first chord whose column it covers, and the other chords wait. The words under a chord line don't change.
+  - It never replaces a title. If there's a selection, or the song has a chord, a key or a capo, it leaves the title, the stated key and the capo alone. It adds nothing to the count of how far the song has moved.
 - **Wrapping** gives each letter and its chord one column in one row, and leaves none out. Letters don't overlap, chords have a space between them, and nothing crosses the margin unless it's too wide for a row of its own.
 - **Dividing rows into pages** keeps them all, in order, and each row's chords with its words. No page gets more than 60 lines.
 - **Transposing** moves every root and bass note by the same number of semitones, and changes no letter, no chord's quality and not the title. The song's key moves as far, whether it's stated or guessed, and the heading names that key. With a capo, the key that's heard has its usual name, such as Bb and not A#.
@@ -78,6 +98,7 @@ The proofs reach as far as the editor's methods, which the keys and dialogs call
 - Splitting text into letters, and measuring letters and chords.
 - Choosing where to wrap and where to end a page, and turning rows into the text of the sheet and the screen. Generated songs are read back from both as a singer would read them, with wide letters, waiting chords, page breaks and scrolling. So it's only tested that words and verses stay whole.
 - Reading and writing the names of chords and keys, telling a chord's triad and fifth from its name, whether the guessed key is the one that a musician would name, and which spellings count as one chord, for the capo and for spelling.
+- For Ctrl-R: telling the kinds of line apart, finding a chord line's names and columns and what's left of it, which lines are chosen and which stand alone, parting the song into lines and joining them again, and reading the heading. Generated sheets are compared with a slow model, and generated songs are printed and read back with Ctrl-R. Its notices and the hint about it are tested by examples.
 - What the `Not shifted:` notice names, and when it's shown.
 - That a saved song reads back the same, which lines of a file are its heading, and that another program's lines are kept.
 - When a song is saved, including on a failing disk and with two editors on one file, when Ctrl-S may overwrite another's change, and the name of the sheet's file.
