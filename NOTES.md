@@ -1,8 +1,8 @@
 # Notes
 
 ## Open questions
-- Should Ctrl-V warn of chord lines that were copied before Ctrl-R pinned them? They're only words, so they're pasted as they were copied, even if the song has been shifted since.
-- Should `||:`, `:||`, `(2x)` and `X2` be marks too? They aren't in the list, so a line of chords that has one is at best doubtful.
+- What should Ctrl-N do with a space that has a chord over it, as Ctrl-R often leaves? By rules 1 and 10 it stays, and the rest of its run goes. So a line may still start or end with such a space, and a run with two chords keeps two spaces. Those chords could wait instead, or go to the next letter.
+- Should Ctrl-N pass over a chord line that isn't pinned yet, or a doubtful one, and the words under it? They're only words, so it closes them up, and a Ctrl-R after that finds the names above other letters.
 
 ## Rules that must always hold
 1. My chord stays over its letter, whatever I edit elsewhere.
@@ -14,6 +14,8 @@
 7. A verse that I copy or cut, and paste later, is in tune with the rest of my song, whatever I did to the key or the capo in between.
 8. Two spellings of one chord get the same capo advice, and are shifted to the same root.
 9. Ctrl-R puts each chord over the letter that it stood above, loses no chord or sung word, and moves no chord that I'd pinned.
+10. Ctrl-N removes nothing but spaces, and never joins two words or two lines.
+11. After Ctrl-N, one Ctrl-Z brings back the song just as it was.
 
 ## Other rules
 ### Editing
@@ -34,7 +36,7 @@
 - A spelling in README.md's table counts as what it means for the capo advice, for guessing the key and for spelling. An m before add, alt or aug is minor, so Dmadd9 is Dm(add9).
 - Only the spelling ma, straight after the spelling m, needs a number next. So Emma is a word, and Emma7, Emmaj and Emima are chords.
 - Chords stay as they were typed until the key or the capo changes.
-- The "Not shifted" notice comes from Ctrl-T and Ctrl-O, and not from undo, redo or pasting. It looks at the song, and not at the clipboard.
+- The "Not shifted" notice never comes from undo, redo or text that's pasted from outside. After Ctrl-T and Ctrl-O it looks at the song, and not at the clipboard. After Ctrl-V it takes a pasted part of a line as a line, whatever it came from or lands in.
 - It quotes a detail line even if that has a chord over it. To see whether a bracketed word would be a chord with one b less, it leaves out the first b.
 - Transposing never writes E#, B#, Cb or Fb. It leads to F# and not Gb, and to Ebm and not D#m.
 - A note outside the key is spelled by its role, so the key of D has Bb, and the key of F has F#dim and A/C#. A chord's own fifth in the bass is written as a fifth, as in Adim/Eb and C+/G#.
@@ -51,6 +53,12 @@
 - A detail line's key is written as for Ctrl-E. Its colon needs no space after it, any of st, nd, rd and th may follow any fret, and `Capo 0` counts as a line with a capo.
 - Blank lines at the top go whenever a detail line is read. A line that becomes the title isn't quoted as doubtful.
 - The hint after a paste goes by the pasted text alone, and not by the line that it lands in. Ctrl-V gives none.
+
+### Extra spaces
+- Of a run between words that has no chord, the first space is the one that stays, so a cursor there stays too.
+- If a run loses a space, those that stay become ordinary ones, under any chords that they had. A run that loses none stays as it is.
+- A zero-width space counts as a word, and so does a space that bears an accent.
+- A selected waiting chord chooses its line, as a letter does. The selection ends even if there's no space to remove.
 
 ### The sheet
 - A word with two close chords is spread with hyphens, and so is one that has a waiting chord inside it. Wide letters, as in Chinese, are spread with spaces.
