@@ -74,17 +74,17 @@ fn width_of(cells: [Cell]) -> Size { cells.sum(cell => letter_width(cell)) }
 fn is_gap(cell: Cell) -> Bool { cell is :letter(text, _) and unicode.trim(text).is_empty() }
 
 fn is_mark(item: Str) -> Bool {
-  item is "|" | "||" | "|:" | ":|" | "/" | "-" | "%" | "N.C." or is_repeat_count(item)
+  item is "|" | "||" | "|:" | ":|" | "||:" | ":||" | "/" | "-" | "%" | "N.C."
+    or is_repeat_count(item)
 }
 
 fn is_repeat_count(item: Str) -> Bool {
-  count = if item.strip_prefix("(x") is some(inside) {
-    inside.strip_suffix(")")
-  } else {
-    item.strip_prefix("x") else item.strip_suffix("x")
+  count = if item.bytes is ['(', .., ')'] { item[1..item.size - 1] } else { item }
+  match count.bytes {
+    ['x' | 'X', ..] => is_number(count[1..])
+    [.., 'x' | 'X'] => is_number(count[..count.size - 1])
+    else => false
   }
-
-  count is some(digits) and is_number(digits)
 }
 
 fn is_number(text: Str) -> Bool {

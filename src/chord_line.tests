@@ -8,6 +8,8 @@ test "apart from its label and marks, a chord line has only names, and at least 
     "  G   D/F#  Bbmi7  C♯7/9 ",
     "G\u{a0}C\u{3000}D\u{202f}Em\tAm",
     "|: G / - % :| N.C. || C | x2 12x (x3)",
+    "||: G C",
+    ":|| G (2x) X2 12X (X3) (4X)",
     "N.C. G",
   )
 
@@ -31,11 +33,17 @@ test "another line is doubtful if it has two names or more, which are at least h
     "Verse : G C",
     "[Intro G C",
     "G C [Intro]",
-    "||: G C",
     "x2: G C",
+    "X2: G C",
     ": G C",
     "G C x",
     "G C (x2",
+    "G C 2X)",
+    "G C (X)",
+    "G C (2)",
+    "G C ()",
+    "G C x2X",
+    "G C ((2x))",
   )
 
   expect kind(line) is :doubtful

@@ -70,6 +70,13 @@ test "a chord line with a label, or with no words to go over, takes its own chor
     """
 }
 
+test "double repeat bars and a count with a capital X stay in their columns" {
+  var user = Typist.opening("||: G   C :|| (2X)\nthe one two")
+  user.press(ctrl('r'))
+  expect user.app.notice == "Pinned 2 chords."
+  expect user.file() == "||:       :|| (2X)\nthe [G]one [C]two"
+}
+
 test "a chord line stands alone above a blank line, a label or a doubtful line" {
   next = each("", " \u{a0}", "Verse 2:", "D Em la")
   expect after_pinning("G C\n{next}\nla") == "[G][C]\n{next}\nla"
