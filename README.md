@@ -72,6 +72,8 @@ No list can be complete. Anything else in square brackets is kept as words, and 
 - Words in square brackets that would be chords with one b less, or with B for H, such as `[Bbb]` and `[Hmi]`.
 - A `{key: …}` line among the words.
 
+Ctrl-V gives the same notice for the pasted text alone, if the song has moved since the copy by other than whole octaves.
+
 ## What's proved
 The proofs reach as far as the editor's methods, which the keys and dialogs call, except that Ctrl-R's pinning is proved a line at a time. They cover the calls that return.
 

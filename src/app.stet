@@ -57,6 +57,12 @@ pub fn App.new(take song: Song) -> App {
   App { notice: pinning_hint(song.cells), editor: Editor.new(song) }
 }
 
+// Pastes what was copied in the editor. Its chords follow the song, unless they're only words.
+pub fn App.paste(edit self) {
+  @editor.paste()
+  if @editor.moved_since_copy() != 0 { @notice = left_behind.notice(@editor.clipboard.value) }
+}
+
 // Adds text that was pasted from outside the editor.
 pub fn App.paste_text(edit self, text: Str) {
   cells = song_file.read_cells(text)

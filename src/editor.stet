@@ -24,7 +24,7 @@ pub type Editor {
   // since correcting it or editing a chord changes the key and moves nothing.
   shift: Pitch = 0,
   // The cells as they were copied, and the shift at that time.
-  clipboard: Frozen<List<Cell>> = Frozen.of([]),
+  pub readonly clipboard: Frozen<List<Cell>> = Frozen.of([]),
   clipboard_shift: Pitch = 0,
   // The column that Up and Down aim for, so that a short line on the way doesn't change it.
   goal_column: Int? = none,
@@ -314,7 +314,7 @@ spec fn is_line_at(cells: [Cell], from: Int, to: Int, at: Int) -> Bool {
 }
 
 // How far up the song's written chords have moved since the last copy or cut.
-fn Editor.moved_since_copy(self) -> Pitch { moved_by(@shift, -@clipboard_shift) }
+pub fn Editor.moved_since_copy(self) -> Pitch { moved_by(@shift, -@clipboard_shift) }
 
 // The clipboard holds what it did, and the song's chords have moved by this much more.
 spec fn has_counted_move(before: Editor, after: Editor, semitones: Int) -> Bool {

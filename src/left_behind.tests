@@ -1,6 +1,6 @@
 // The notice of what a shift or a change of capo leaves among the words.
 import ./song { tidy_title }
-import ./typist { Typist, capo_on, ctrl, shift_by }
+import ./typist { Typist, capo_on, ctrl, shift_by, shift_right }
 
 const mixed =
   "\{key: G}\n[Chorus]\n[G]one [G*]two [F##]three [G*]four [(D)]five\n\{key: A}\n[Bridge 2]"
@@ -40,6 +40,36 @@ test "a line is quoted before anything else from it" {
   var user = Typist.opening("[G]la [H7]\n[A2 part] G C\nD Em [G*]")
   user.press(shift_by(2))
   expect user.app.notice == "Not shifted: [H7] “[A2 part] G C” [A2 part] “D Em [G*]” [G*]"
+}
+
+// She has cut a chord line that isn't pinned, with its words.
+fn after_cutting() -> Typist {
+  var user = Typist.opening("G   C\none two\n[G]three [H7]four")
+  user.press("{shift_right.repeat(14)}{ctrl('x')}")
+  user
+}
+
+test "if the song has moved since the copy, Ctrl-V says what it left in the pasted text alone" {
+  (keys, chord) = each((shift_by(2), "A"), (capo_on(2), "F"))
+  var user = after_cutting()
+  user.press("{keys}{ctrl('v')}")
+  expect user.lyric() == "G   C\none two\n[{chord}]three [H7]four"
+  expect user.sees("\n Not shifted: “G C”\n")
+}
+
+test "Ctrl-V gives no notice if the moves come to nothing or to an octave" {
+  var user = after_cutting()
+  user.press(each("", shift_by(2) + ctrl('z'), shift_by(3) + capo_on(3), shift_by(6).repeat(2)))
+  user.press(ctrl('v'))
+  expect user.lyric() == "G   C\none two\n[G]three [H7]four" and user.app.notice == ""
+}
+
+test "undoing a shift is a move too, and Ctrl-V says nothing if nothing was copied" {
+  var user = Typist.opening("[G]one [H7]two")
+  user.press("{shift_by(2)}{ctrl('v')}")
+  expect user.app.notice == ""
+  user.press("{ctrl('c')}{ctrl('z')}{ctrl('v')}")
+  expect user.app.notice == "Not shifted: [H7]"
 }
 
 // What a song's words may hold, and what the notice should say of it.

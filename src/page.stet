@@ -57,7 +57,6 @@ fn handle_key(edit editor: Editor, event: Event, width: Size, height: Size) -> B
     :key(:char('d'), :ctrl) => editor.unpin()
     :key(:tab, mods) => editor.move(if mods.has_shift { :previous_chord } else { :next_chord })
     :key(:char('x'), :ctrl) => editor.cut()
-    :key(:char('v'), :ctrl) => editor.paste()
     :key(:up, mods) => editor.move_by_rows(-1, width, mods.has_shift)
     :key(:down, mods) => editor.move_by_rows(1, width, mods.has_shift)
     :key(:page_up, mods) => editor.move_by_rows(-rows_per_page, width, mods.has_shift)

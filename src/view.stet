@@ -85,6 +85,7 @@ fn commands(edit app: App) {
     app.notice = "Copied, with the chords. Ctrl-V pastes, and Ctrl-Q quits."
   }
 
+  if is_ctrl('v') { app.paste() }
   if is_ctrl('z') and not app.editor.travel(:undo) { app.notice = "There's nothing to undo." }
   if is_ctrl('y') and not app.editor.travel(:redo) { app.notice = "There's nothing to redo." }
 }
