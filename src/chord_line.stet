@@ -2,7 +2,7 @@
 import unicode
 import ./chord { Chord }
 import ./layout { letter_width }
-import ./lyric { Cell, text_of }
+import ./lyric { Cell, is_gap, skip, text_of }
 
 // A chord, and the column that its name starts in.
 pub data Placed { chord: Chord, column: Size }
@@ -70,9 +70,6 @@ fn take_apart(label: [Cell], runs: [[Cell]]) -> ChordLine {
 
 fn width_of(cells: [Cell]) -> Size { cells.sum(cell => letter_width(cell)) }
 
-// Unlike wrapping, this counts a no-break space, with which web pages line their chords up.
-fn is_gap(cell: Cell) -> Bool { cell is :letter(text, _) and unicode.trim(text).is_empty() }
-
 fn is_mark(item: Str) -> Bool {
   item is "|" | "||" | "|:" | ":|" | "||:" | ":||" | "/" | "-" | "%" | "N.C."
     or is_repeat_count(item)
@@ -109,11 +106,6 @@ fn colon_label_end(line: [Cell], start: Size) -> Size? {
   colon = if number_end > number_start { number_end } else { word_end }
   if line.get(colon) is not some(:letter(":", _)) { return none }
   if word_end == start or is_mark(text_of(line[start..word_end])) { none } else { colon + 1 }
-}
-
-// Where the run of such cells from `from` on ends.
-fn skip(line: [Cell], from: Size, matches: fn(Cell) -> Bool) -> Size {
-  if line[from..].find_where(cell => not matches(cell)) is some(n) { from + n } else { line.size }
 }
 
 // A line as a notice shows it.

@@ -30,6 +30,9 @@ pub fn ends_word(char: Char) -> Bool {
   char.is_space() and char is not '\u{a0}' | '\u{2007}' | '\u{202f}'
 }
 
+// Unlike wrapping, this counts a no-break space, with which web pages line their chords up.
+pub fn is_gap(cell: Cell) -> Bool { cell is :letter(text, _) and unicode.trim(text).is_empty() }
+
 // Pasted words may hold a letter that takes no column, such as a zero-width space or a lone accent.
 pub fn Cell.is_invisible(self) -> Bool {
   self is :letter(text, _) and unicode.display_width(text) == 0
@@ -77,6 +80,11 @@ pub fn line_start(cells: [Cell], at: Size) -> Size {
 // Where that line's `line_end` is, or the end of the lyric for the last line.
 pub fn line_end(cells: [Cell], at: Size) -> Size {
   if cells[at..].find_where(cell => cell is :line_end) is some(n) { at + n } else { cells.size }
+}
+
+// Where the run of such cells from `from` on ends.
+pub fn skip(line: [Cell], from: Size, matches: fn(Cell) -> Bool) -> Size {
+  if line[from..].find_where(cell => not matches(cell)) is some(n) { from + n } else { line.size }
 }
 
 // The position of what a cursor at `at` is seen to be on.
