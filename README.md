@@ -20,6 +20,7 @@ Type the words, move to a letter with the arrows or the mouse, press Ctrl-K, and
 |-|-|
 | Ctrl-K, Ctrl-D | Put a chord over the letter at the cursor, or remove it |
 | Ctrl-R | Pin chord lines to the words under them: all of them, or those that hold a selected letter |
+| Ctrl-N | Close up the extra spaces: in the whole song, or in the lines that hold a selected letter |
 | Tab, Shift-Tab | Go to the next chord, or the one before |
 | Ctrl-T | Shift the song into another key |
 | Ctrl-O | List the chords you know, and choose a capo position. The list is kept in ~/.config/chords |

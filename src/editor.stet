@@ -11,6 +11,7 @@ import ./motion { Motion }
 import ./note { Pitch, moved_by }
 import ./pinning { Report }
 import ./song { Song, is_brought_along, is_in_new_key, is_transposed, same_details }
+import ./spacing
 
 // Edits of one kind in a row are undone together.
 type Run = typing | erasing
@@ -288,6 +289,27 @@ pub fn Editor.pin_chord_lines(edit self) -> Report {
   @song.cells = cells
   if report.cursor is some(at) { @place_cursor(at) }
   report
+}
+
+// Closes up the lines that hold a selected letter, or else all. Returns how many spaces went.
+pub fn Editor.close_up_spaces(edit self) -> Size {
+  (from, to) = if @has_selection() { @selected_lines() } else { (0, @song.cells.size) }
+  (closed, cursor) = spacing.close_up(@song.cells[from..to], @cursor - from)
+  @begin_edit()
+  lyric.splice(edit @song.cells, from, to, closed)
+  @place_cursor(from + cursor)
+  to - from - closed.size
+}
+
+// The selection, with the rest of each line that it has a letter of.
+fn Editor.selected_lines(self) -> (Size, Size) {
+  require @has_selection()
+
+  cells = @song.cells
+  (from, to) = @selection()
+  start = if cells[from] is :line_end { from } else { lyric.line_start(cells, from) }
+  end = if cells[to - 1] is :line_end { to } else { lyric.line_end(cells, to) }
+  (start, end)
 }
 
 // Copying and cutting take the selection, or else the cursor's whole line.

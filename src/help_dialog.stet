@@ -8,6 +8,7 @@ const keys: List<(Text, Text)> = [
   ("Ctrl-K", "Put a chord over the letter at the cursor"),
   ("Ctrl-D", "Remove that chord, or those in the selection"),
   ("Ctrl-R", "Pin chord lines to the words under them"),
+  ("Ctrl-N", "Close up the extra spaces"),
   ("Tab, Shift-Tab", "Go to the next chord, or the one before"),
   ("Ctrl-T", "Shift the song into another key"),
   ("Ctrl-O", "Find the capo position that suits your chords"),

@@ -147,6 +147,7 @@ test "the main keys fit on one line, and the help has the rest" {
   expect user.sees("^K chord  ^T key  ^O capo  ^E title  ^P print  ^Z undo  ^G help  ^Q quit")
   user.press(ctrl('g'))
   expect user.sees("Undo and redo") and user.sees("Ctrl-R") and user.sees("Esc back")
+  expect user.sees("Ctrl-N")
   user.press(escape)
   expect user.app.mode is :writing
 }
