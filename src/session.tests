@@ -38,6 +38,7 @@ table Stroke       | keys: Str {
   paste_text       | "\x1b[200~[D]o\rh\x1b[201~"
   paste_sheet      | "\x1b[200~T\rKey of D\rG  Em\r\x1b[201~"
   pin_lines        | "\x12"
+  close_up         | "\x0e"
   undo             | "\x1a"
   redo             | "\x19"
   transpose        | "\x14\x1b[A\r"
