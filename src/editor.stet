@@ -11,7 +11,7 @@ import ./motion { Motion }
 import ./note { Pitch, moved_by }
 import ./pinning { Report }
 import ./song { Song, is_brought_along, is_in_new_key, is_transposed, same_details }
-import ./spacing
+import ./spacing { contents, contents_add_up, is_neat }
 
 // Edits of one kind in a row are undone together.
 type Run = typing | erasing
@@ -293,8 +293,23 @@ pub fn Editor.pin_chord_lines(edit self) -> Report {
 
 // Closes up the lines that hold a selected letter, or else all. Returns how many spaces went.
 pub fn Editor.close_up_spaces(edit self) -> Size {
+  // Nothing goes but spaces, no two words or lines are joined, and each chord keeps its place.
+  spec was = old @song.cells
+  claim contents(@song.cells) == contents(was) and result == was.size - @song.cells.size
+  claim same_details(@song, old @song) and has_counted_move(old self, self, 0)
+
+  spec start = if old @has_selection() { old @selected_lines().0 } else { 0 }
+  spec end = if old @has_selection() { old @selected_lines().1 } else { was.size }
+  claim only_changes(was, @song.cells, start, end) and is_neat(@song.cells[start..end - result])
+  claim if is_neat(was[start..end]) { @song.cells == was }
+  claim not @has_selection()
+
   (from, to) = if @has_selection() { @selected_lines() } else { (0, @song.cells.size) }
   (closed, cursor) = spacing.close_up(@song.cells[from..to], @cursor - from)
+  proof contents_add_up(was[..from], was[from..to])
+  proof contents_add_up(was[..to], was[to..])
+  proof contents_add_up(was[..from], closed)
+  proof contents_add_up(was[..from] + closed, was[to..])
   @begin_edit()
   lyric.splice(edit @song.cells, from, to, closed)
   @place_cursor(from + cursor)
@@ -304,6 +319,16 @@ pub fn Editor.close_up_spaces(edit self) -> Size {
 // The selection, with the rest of each line that it has a letter of.
 fn Editor.selected_lines(self) -> (Size, Size) {
   require @has_selection()
+  spec first = @selection().0
+  spec last = @selection().1 - 1
+  claim result.0 <= first and last < result.1 <= @song.cells.size
+  claim every at in 0..first {
+    (result.0 <= at) == every i in at..=first { @song.cells[i] is not :line_end }
+  }
+
+  claim every at in last + 1..@song.cells.size {
+    (at < result.1) == every i in last..=at { @song.cells[i] is not :line_end }
+  }
 
   cells = @song.cells
   (from, to) = @selection()
