@@ -51,6 +51,14 @@ It has limits:
 - A tab is one space, so chords that were lined up with tabs will be over other letters.
 - A printed sheet's hyphens and wrapping stay in the words.
 
+## Extra spaces
+Such sheets are often indented, and padded to make room for their chords. The editor makes its own room, so Ctrl-N closes that up and says how many spaces it removed. One Ctrl-Z undoes it. **Press Ctrl-R first,** since a chord line that isn't pinned yet is closed up like any other words, and loses its columns.
+
+- Spaces of any kind go from the start and the end of a line. A line of only spaces becomes empty.
+- Any other run of two or more becomes one ordinary space. A waiting chord counts as a word.
+- A space that has a chord over it always stays, and the rest of its run goes.
+- The selection ends, and the cursor stays on its letter. If its space went, it goes to what followed that run.
+
 ## Chord names
 Besides the usual names, these songbook spellings may follow a root, at the prompt, in files, in pasted text and in the list of chords you know. Each is kept as you typed it.
 
@@ -87,6 +95,9 @@ The proofs reach as far as the editor's methods, which the keys and dialogs call
 - **Ctrl-R** leaves a line that has a pinned chord as it is, and so any other that isn't a chosen chord line or given one's chords.
   - The chords that were found in a chosen chord line all go, in order, to that line or the next. Each letter there gets the first chord whose column it covers, and the other chords wait. The words under a chord line don't change.
   - It never replaces a title. If there's a selection, or the song has a chord, a key or a capo, it leaves the title, the stated key and the capo alone. It adds nothing to the count of how far the song has moved.
+- **Ctrl-N** removes nothing but spaces, and never joins two words or two lines. Each chord stays over its letter, or over a space between the same letters, or waits where it did.
+  - It changes only the lines that hold a selected letter, if there's a selection, and ends that. Each space that's left in the lines that it closes up has a chord, or stands alone between two words. If that was already true of them all, the song doesn't change.
+  - Its count is how many fewer spaces there are. It leaves the title, the stated key and the capo alone, and adds nothing to the count of how far the song has moved.
 - **Wrapping** gives each letter and its chord one column in one row, and leaves none out. Letters don't overlap, chords have a space between them, and nothing crosses the margin unless it's too wide for a row of its own.
 - **Dividing rows into pages** keeps them all, in order, and each row's chords with its words. No page gets more than 60 lines.
 - **Transposing** moves every root and bass note by the same number of semitones, and changes no letter, no chord's quality and not the title. The song's key moves as far, whether it's stated or guessed, and the heading names that key. With a capo, the key that's heard has its usual name, such as Bb and not A#.
@@ -102,6 +113,7 @@ The proofs reach as far as the editor's methods, which the keys and dialogs call
 - Choosing where to wrap and where to end a page, and turning rows into the text of the sheet and the screen. Generated songs are read back from both as a singer would read them, with wide letters, waiting chords, page breaks and scrolling. So it's only tested that words and verses stay whole.
 - Reading and writing the names of chords and keys, telling a chord's triad and fifth from its name, whether the guessed key is the one that a musician would name, and which spellings count as one chord, for the capo and for spelling.
 - For Ctrl-R: telling the kinds of line apart, finding a chord line's names and columns and what's left of it, which lines are chosen and which stand alone, parting the song into lines and joining them again, and reading the heading. Generated sheets are compared with a slow model, and generated songs are printed and read back with Ctrl-R. Its notices and the hint about it are tested by examples.
+- For Ctrl-N: which letters are spaces, which kind of space is left, where the cursor goes, that one Ctrl-Z undoes it, and its notice. Generated lyrics are compared with a slow model.
 - What the `Not shifted:` notice names, and when it's shown.
 - That a saved song reads back the same, which lines of a file are its heading, and that another program's lines are kept.
 - When a song is saved, including on a failing disk and with two editors on one file, when Ctrl-S may overwrite another's change, and the name of the sheet's file.

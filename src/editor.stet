@@ -319,6 +319,8 @@ pub fn Editor.close_up_spaces(edit self) -> Size {
 // The selection, with the rest of each line that it has a letter of.
 fn Editor.selected_lines(self) -> (Size, Size) {
   require @has_selection()
+
+  // It adds just the cells that share a line with the first or the last selected one.
   spec first = @selection().0
   spec last = @selection().1 - 1
   claim result.0 <= first and last < result.1 <= @song.cells.size
