@@ -84,31 +84,37 @@ No list can be complete. Anything else in square brackets is kept as words, and 
 Ctrl-V gives the same notice for the pasted text alone, if the song has moved since the copy by other than whole octaves.
 
 ## What's proved
-The proofs reach as far as the editor's methods, which the keys and dialogs call, except that Ctrl-R's pinning is proved a line at a time. They cover the calls that return.
+These rules are proved of the editor's commands, whenever they finish. That each key and dialog gives the right command is only tested. A chord here is one that's pinned or waiting, and not a name among the words.
 
-- **Editing.** Typing, erasing, cutting, pasting and pinning or removing a chord leave every letter elsewhere under the chord that it had, and leave the title, the stated key and the capo alone. Moving the cursor changes nothing in the song.
+- **Editing.** Typing, erasing, cutting, pasting and pinning or removing a chord leave every letter elsewhere under the chord that it had. They leave the title, the capo and any key that you've set alone. Moving the cursor changes nothing in the song.
   - Typing puts just that character in the words, in place of any selection, and loses no chord.
   - Backspace and Delete take the selection, or else at most one letter, line break or waiting chord. Erasing a letter with nothing selected loses no chord.
-  - Pinning puts the chord at the cursor, past any characters that take no column, and removing takes every chord in the selection or at the cursor. Neither changes the words.
-  - Cutting and copying put the selection or the cursor's line on the clipboard, with its chords. Pasting puts in just those letters, with every root and bass note moved by the editor's count of how far the song has moved, and spelled for the song's key, or for their own if it has none.
-  - That count starts from nothing at a copy or a cut. A shift or a change of capo adds just its own move, and pasting or correcting the key adds nothing.
-- **Ctrl-R** leaves a line that has a pinned chord as it is, and so any other that isn't a chosen chord line or given one's chords.
-  - The chords that were found in a chosen chord line all go, in order, to that line or the next. Each letter there gets the first chord whose column it covers, and the other chords wait. The words under a chord line don't change.
-  - It never replaces a title. If there's a selection, or the song has a chord, a key or a capo, it leaves the title, the stated key and the capo alone. It adds nothing to the count of how far the song has moved.
-- **Ctrl-N** removes nothing but spaces, and never joins two words or two lines. Each chord stays over its letter, or over a space between the same letters, or waits where it did.
-  - It changes only the lines that hold a selected letter, if there's a selection, and ends that. Each space that's left in the lines that it closes up has a chord, or stands alone between two words. If that was already true of them all, the song doesn't change.
-  - Its count is how many fewer spaces there are. It leaves the title, the stated key and the capo alone, and adds nothing to the count of how far the song has moved.
+  - Ctrl-K puts the chord at the cursor, and Ctrl-D removes every chord in the selection or at the cursor. Neither changes the words.
+  - Cutting and copying put the selection or the cursor's line on the clipboard, with its chords.
+- **Ctrl-V** puts in just the letters that were copied. Their chords move as far as shifts and the capo have moved the song's since the copy. If they move, they're spelled for the song's key, or for their own if it has none.
+  - The editor keeps a count of that distance. Pasting, Ctrl-E, Ctrl-R and Ctrl-N are proved to leave it alone. That other edits do too, and that undo and redo bring it back, is only tested.
+- **Ctrl-R** is proved for one line at a time. Finding the chords in a chord line, and putting the lines together again, are only tested.
+  - The chords that it finds all go, in order, to their own line or the next. Each letter there gets the first chord that starts in its columns, and the other chords wait.
+  - Pinning doesn't change the words under a chord line, a line that already has a chord, or any line that neither gives nor gets chords.
+  - Ctrl-R also removes the lines that it reads the title, key and capo from, and blank lines at the top. That it removes no others with them is only tested.
+  - It never replaces a title. If there's a selection, or the song already has a chord, a key or a capo, it leaves the title, the key that you've set and the capo alone.
+- **Ctrl-N** removes nothing but spaces, and never joins two words or two lines. Which characters count as spaces is only tested.
+  - Each chord stays over its letter, or over a space between the same letters, or waits where it did.
+  - With a selection, it changes only the lines that hold a selected letter, and the selection ends.
+  - Each space that's left in the lines that it closes up has a chord, or stands alone between two words. If that was already so, the song doesn't change.
+  - Its count is how many fewer spaces there are. It leaves the title, the capo and any key that you've set alone.
 - **Wrapping** gives each letter and its chord one column in one row, and leaves none out. Letters don't overlap, chords have a space between them, and nothing crosses the margin unless it's too wide for a row of its own.
 - **Dividing rows into pages** keeps them all, in order, and each row's chords with its words. No page gets more than 60 lines.
-- **Transposing** moves every root and bass note by the same number of semitones, and changes no letter, no chord's quality and not the title. The song's key moves as far, whether it's stated or guessed, and the heading names that key. With a capo, the key that's heard has its usual name, such as Bb and not A#.
-- **Spelling.** After a change of key or capo, the chords are spelled for the key that the song then has. A note of its scale is never a sharp in a flat key, or a flat in any other. Outside the scale, a root on a black key is spelled by its place in the key, and such a bass note by its interval above the root.
+- **Transposing** moves every root and bass note by the same number of semitones. It changes neither the words, the title nor the rest of a chord's name, such as m7. The song's key moves as far, whether you set it or it's guessed, and the heading names that key. With a capo, the key that's heard has its usual name, such as Bb and not A#.
+- **Spelling.** After a shift or a change of capo, the chords are spelled for the key that the song then has. A note of its scale is never a sharp in a flat key, or a flat in any other. Outside the scale, a root on a black key is spelled by its place in the key, and such a bass note by its interval above the root.
 - **The capo.** Moving it doesn't change the pitch at which any chord sounds. The advice counts each of the song's different chords once, and no fret leaves more that you know than the one suggested.
-- **Files.** Loading a song writes nothing, and a song is only recorded as saved once the file has been written.
+  - Which names mean the same chord is only tested, and the editor misses some, such as A9sus and A9sus4. So it may miss the best fret unless your list spells a chord as the song does.
+- **Files.** Opening a song writes nothing, and a song only counts as saved once its file has been written. That what's written is the whole song is only tested.
 
 ## What's only tested
-- Which method each key, click and dialog calls, and what it passes. That includes the capo dialog, which joins the proved parts of the advice together.
-- Where the cursor moves to, which word takes a waiting chord, and undo and redo. That the cursor is inside the song is checked at run time.
-- That undo and redo bring back the count of how far the song has moved, and that other edits leave it alone. Generated sessions check that a song stays in one key through them all.
+- Which command each key, click and dialog gives, and with what. That includes the capo dialog, which reads your list of chords and joins the proved parts of the advice together.
+- Where the cursor moves to and which letter it's on, which word takes a waiting chord, and undo and redo. That the cursor is inside the song is checked at run time.
+- That a pasted verse is still in tune after undo, redo and other edits. Generated sessions check that a song stays in one key through them all.
 - Splitting text into letters, and measuring letters and chords.
 - Choosing where to wrap and where to end a page, and turning rows into the text of the sheet and the screen. Generated songs are read back from both as a singer would read them, with wide letters, waiting chords, page breaks and scrolling. So it's only tested that words and verses stay whole.
 - Reading and writing the names of chords and keys, telling a chord's triad and fifth from its name, whether the guessed key is the one that a musician would name, and which spellings count as one chord, for the capo and for spelling.
