@@ -16,6 +16,13 @@ test "apart from its label and marks, a chord line has only names, and at least 
   expect kind(line) is :chords(found) and not found.has_label
 }
 
+test "however it's written, a repeat count has one or two digits" {
+  (before, after) = each(("x", ""), ("", "x"), ("(X", ")"), ("(", "X)"))
+  digits = each(0..8)
+  line = "G {before}{"2".repeat(digits)}{after}"
+  expect (kind(line) is :chords(_)) == (digits is 1 | 2)
+}
+
 test "a label is words in brackets, or one word, perhaps a number, and a colon" {
   label = each("[Verse one]", "[End: slowly]", "Intro:", "Verse 12:", "Pre-chorus:", "前奏:", "A:")
   expect kind("{each("", "  ")}{label}{each("", " ")}G C") is :chords(found)
