@@ -41,7 +41,7 @@ When you open or paste such a sheet, its chord lines are only words. Ctrl-R pins
 
 - **A chord line** has only chord names, each starting with a capital, apart from a label and marks, which stay where they are.
   - A label starts the line, as `[Chorus]`, `Intro:` or `Verse 2:` does. Lines labeled `Tuning:` or `Key:` aren't chord lines, and nor is one that has a pinned chord.
-  - The marks are `|`, `||`, `|:`, `:|`, `||:`, `:||`, `/`, `-`, `%`, `N.C.` and repeat counts such as `x2`, `2x`, `(x2)` and `(2x)`, whose X may be a capital.
+  - The marks are `|`, `||`, `|:`, `:|`, `||:`, `:||`, `/`, `-`, `%`, `N.C.` and repeat counts such as `x2`, `2x`, `(x2)` and `(2x)`, whose X may be a capital. A count has one or two digits, so a fingering such as `x32010` isn't a mark.
 - **It keeps its own chords** if it has a label, or if the next line is missing, blank, only a label, a chord line or doubtful, or already has a chord.
 - **A doubtful line** has other items too, but at least two names, and no fewer names than others. Ctrl-R leaves it, quotes it after `Not read:`, and puts the cursor on the first one, for you to mend.
 - **A detail line** is one like `Capo 2`, `Capo: 2nd fret`, `Key of G`, `Key: G` or `Key of Bb, capo 3 (play in G)`. With nothing selected, in a song with no chords, key or capo yet, Ctrl-R reads one from above the first chord line: the first with a capo, or else the first. It sets what the line names, and moves no chord. If that's the second line and starts `Key of`, the first becomes the title, unless there is one. What was read goes, and so do any blank lines that are then at the top.

@@ -75,13 +75,16 @@ fn is_mark(item: Str) -> Bool {
     or is_repeat_count(item)
 }
 
+// It has one or two digits, so that a fingering such as x32010 isn't one.
 fn is_repeat_count(item: Str) -> Bool {
   count = if item.bytes is ['(', .., ')'] { item[1..item.size - 1] } else { item }
-  match count.bytes {
-    ['x' | 'X', ..] => is_number(count[1..])
-    [.., 'x' | 'X'] => is_number(count[..count.size - 1])
-    else => false
+  digits = match count.bytes {
+    ['x' | 'X', ..] => count[1..]
+    [.., 'x' | 'X'] => count[..count.size - 1]
+    else => return false
   }
+
+  digits.size <= 2 and is_number(digits)
 }
 
 fn is_number(text: Str) -> Bool {
