@@ -39,3 +39,27 @@ test "any fingering stays as it is, for four strings to six" (root: Note, finger
     for name in [root.name(), "{root.name()}m7"] { expect_to_stay(fingering(name, fingers, style)) }
   }
 }
+
+test "tablature stays as it is, the capo below it is read, and a shift doesn't name it" {
+  riff = "B-----3---\nG---0-----\nD---------"
+  var user = Typist.opening("{riff}\nCapo 2\nG   C\none two")
+  user.press(ctrl('r'))
+  expect user.app.notice == "Pinned 2 chords." and user.sees("Key of A, capo 2 (play in G)")
+  user.press(shift_by(2))
+  expect user.app.notice == "" and user.file() == "\{capo: 2}\n\n{riff}\n[A]one [D]two"
+}
+
+test "names with dashes after them are quoted and not pinned, but a single dash is part of a chord" {
+  var user = Typist.opening("G--- C--- D---\none  two  three\nA-7 D7-9\nsix ten")
+  user.press(ctrl('r'))
+  expect user.app.notice == "Pinned 2 chords. Not read: “G--- C--- D---”"
+  expect user.file() == "G--- C--- D---\none  two  three\n[A-7]six [D7-9]ten"
+}
+
+test "a name with two dashes in a row is refused at the prompt, and is words in brackets" {
+  var user = Typist.opening("[G]one [C---]two")
+  user.press("{ctrl('k')}G--\r")
+  expect user.sees("“G--” isn't a chord")
+  user.press("{ctrl('z')}{shift_by(2)}")
+  expect user.app.notice == "Not shifted: [C---]" and user.file() == "[A]one [C---]two"
+}
