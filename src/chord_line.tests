@@ -56,6 +56,33 @@ test "another line is doubtful if it has two names or more, which are at least h
   expect kind(line) is :doubtful
 }
 
+table Item | text: Str {
+  name     | "A-7"
+  dashed   | "G--"
+  held     | "D7/F#-----"
+  tab      | "B---3--"
+  dashes   | "--"
+  word     | "la--"
+  mark     | "-"
+}
+
+type Items = List<Item> where 1 <= it.size <= 5
+
+test "a name with dashes after it counts as a name for a doubtful line, but not for a chord line" (
+  items: Items,
+) {
+  names = items.count(item => item is :name | :dashed | :held)
+  others = items.count(item => item is :tab | :dashes | :word)
+  found = kind(items.map(item => item.text).join(" "))
+  if items.has(:name) and items.all(item => item is :name | :mark) {
+    expect found is :chords(_)
+  } else if names >= 2 and names >= others {
+    expect found is :doubtful
+  } else {
+    expect found is :words
+  }
+}
+
 test "any other line is words" {
   line = each(
     "a",

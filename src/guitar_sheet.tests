@@ -1,5 +1,7 @@
 // What else a guitarist's sheet holds, which Ctrl-R mustn't take for chords.
+import ./capo
 import ./note { Note }
+import ./song_file
 import ./typist { Typist, ctrl, shift_by }
 
 test "a list of fingerings stays whole, and the capo below it is read" {
@@ -62,4 +64,28 @@ test "a name with two dashes in a row is refused at the prompt, and is words in 
   expect user.sees("“G--” isn't a chord")
   user.press("{ctrl('z')}{shift_by(2)}")
   expect user.app.notice == "Not shifted: [C---]" and user.file() == "[A]one [C---]two"
+}
+
+// A fret, and the dashes after it.
+type Beat = (Finger?, Dashes)
+type Dashes = Int where 1 <= it <= 4
+type Beats = List<Beat> where it.size <= 5
+
+test "any string of tablature that has two dashes in a row stays as it is" (
+  string: Note,
+  before: Beats,
+  after: Beats,
+) {
+  tab = "{string.name()}{beats_text(before)}--{beats_text(after)}"
+  expect_to_stay(tab)
+
+  // Nor is it a chord anywhere else that she can give one.
+  expect song_file.read("[{tab}]la").chords().is_empty() and capo.read_known(tab) == ([], [tab])
+  var user = Typist("la")
+  user.press("{ctrl('k')}{tab}\r")
+  expect user.app.notice.starts_with("“{tab}” isn't a chord")
+}
+
+fn beats_text(beats: [Beat]) -> Text {
+  beats.map(((fret, dashes)) => "{fret.map(n => "{n}") else ""}{"-".repeat(dashes)}").join("")
 }
