@@ -43,7 +43,7 @@ When you open or paste such a sheet, its chord lines are only words. Ctrl-R pins
   - A label starts the line, as `[Chorus]`, `Intro:` or `Verse 2:` does. Lines labeled `Tuning:` or `Key:` aren't chord lines, and nor is one that has a pinned chord.
   - The marks are `|`, `||`, `|:`, `:|`, `||:`, `:||`, `/`, `-`, `%`, `N.C.` and repeat counts such as `x2`, `2x`, `(x2)` and `(2x)`, whose X may be a capital. A count has one or two digits, so a fingering such as `x32010` isn't a mark.
 - **It keeps its own chords** if it has a label, or if the next line is missing, blank, only a label, a chord line or doubtful, or already has a chord.
-- **A doubtful line** has other items too, but at least two names, and no fewer names than others. Ctrl-R leaves it, quotes it after `Not read:`, and puts the cursor on the first one, for you to mend.
+- **A doubtful line** has other items too, but at least two names, and no fewer names than others. A name with two or more dashes after it, as in `G--- C--- D---`, counts as a name here, but its line is never a chord line. Ctrl-R leaves a doubtful line, quotes it after `Not read:`, and puts the cursor on the first one, for you to mend.
 - **A detail line** is one like `Capo 2`, `Capo: 2nd fret`, `Key of G`, `Key: G` or `Key of Bb, capo 3 (play in G)`. With nothing selected, in a song with no chords, key or capo yet, Ctrl-R reads one from above the first chord line: the first with a capo, or else the first. It sets what the line names, and moves no chord. If that's the second line and starts `Key of`, the first becomes the title, unless there is one. What was read goes, and so do any blank lines that are then at the top.
 
 It has limits:
@@ -73,7 +73,7 @@ Besides the usual names, these songbook spellings may follow a root, at the prom
 | omit | no |
 | A slash between two numbers, the second perhaps with # or b, as in 7/9 and m7/b5 | 7(9) and m7(b5) |
 
-An o with no 7 isn't a chord, and nor is a double sharp or flat. After m, ma needs a number next, so Emma7 is a chord and Emma is a word.
+An o with no 7 isn't a chord, and nor is a double sharp or flat, or anything with two dashes in a row, such as the tablature `B-----3---`. After m, ma needs a number next, so Emma7 is a chord and Emma is a word.
 
 No list can be complete. Anything else in square brackets is kept as words, and so is a `{key: …}` line further down, since a song has one key. **A shift or a capo leaves those as they are.** When it moves the chords, the editor says `Not shifted:` and then each different one of these, as far as they fit on the line:
 - Each chord line, doubtful line and detail line among the words, in quotes.

@@ -67,9 +67,12 @@ fn meaning_of(text: Str) -> Text? {
 }
 
 // A quality can't start with a sharp or a flat, which would be read as part of the root: if C# with
-// the quality b5 moved down to C, its name would be Cb5.
+// the quality b5 moved down to C, its name would be Cb5. Two dashes in a row are tablature.
 fn is_quality(text: Str) -> Bool {
-  not text.starts_with("#") and not text.starts_with("b") and meaning_of(text) is not none
+  not text.starts_with("#")
+    and not text.starts_with("b")
+    and not text.contains("--")
+    and meaning_of(text) is not none
 }
 
 // Returns none if `name` isn't a chord's name. The notes may be in lower case.

@@ -32,18 +32,21 @@ pub fn kind_of(line: [Cell]) -> Kind {
   if runs.all(run => is_gap(run[0])) { return :wordless }
   if unicode.trim(text_of(label)).lower_ascii() is "tuning:" | "key:" { return :words }
 
-  var names = 0, others = 0
+  var names = 0, others = 0, has_dashes = false
   for run in runs {
     if is_gap(run[0]) { continue }
     item = text_of(run)
     if Chord.parse_capitalized(item) is not none {
       names += 1
+    } else if is_name_with_dashes(item) {
+      names += 1
+      has_dashes = true
     } else if not is_mark(item) {
       others += 1
     }
   }
 
-  if names >= 1 and others == 0 { return :chords(take_apart(label, runs)) }
+  if names >= 1 and others == 0 and not has_dashes { return :chords(take_apart(label, runs)) }
   if names >= 2 and names >= others { :doubtful } else { :words }
 }
 
@@ -69,6 +72,12 @@ fn take_apart(label: [Cell], runs: [[Cell]]) -> ChordLine {
 }
 
 fn width_of(cells: [Cell]) -> Size { cells.sum(cell => letter_width(cell)) }
+
+// Such as G---, which may be a chord that's held, or a string in tablature.
+fn is_name_with_dashes(item: Str) -> Bool {
+  item.ends_with("--")
+    and Chord.parse_capitalized(unicode.split_suffix_where(item, char => char == '-').0) is not none
+}
 
 fn is_mark(item: Str) -> Bool {
   item is "|" | "||" | "|:" | ":|" | "||:" | ":||" | "/" | "-" | "%" | "N.C."
