@@ -1,4 +1,6 @@
 import ./notation { Piece, cells_from, chord_named, notation_of }
+import ./sheet
+import ./typist { Typist, ctrl, down, home }
 
 test "a song is written in the style of ChordPro" {
   grace = Song {
@@ -129,4 +131,24 @@ test "another program's lines are saved as they were, and only the heading's may
 test "a file is the same song, however its lines end" (lines: List<Line>) {
   text = file_of(lines)
   expect read(text.replace("\n", each("\r\n", "\r", "\u{2028}", "\u{2029}"))) == read(text)
+}
+
+test "empty brackets are words, unless they come straight after a chord" {
+  var user = Typist.opening("[G]one\n[] learn the solo\n[D][] two []")
+  user.press("x")
+  expect user.file() == "x[G]one\n[] learn the solo\n[D][] two []"
+  expect user.lyric() == "x[G]one\n[] learn the solo\n[D]_ two []"
+  expect sheet.text(user.app.editor.song, 72).count("[]") == 2
+
+  user.press("{down}{home}{ctrl('k')}Em\r")
+  reopened = read(user.file()).cells
+  second = reopened.split_where(cell => cell is :line_end)[1]
+  expect second[0] == :letter("[", chord_named("Em"))
+  expect lyric.text_of(second) == "[] learn the solo"
+}
+
+test "pasted empty brackets are words too" {
+  var user = Typist()
+  user.press("\x1b[200~[] learn\x1b[201~")
+  expect user.app.editor.song.cells == lyric.cells_of("[] learn")
 }
