@@ -60,6 +60,7 @@ test "words that look like chords or directives come back as words" {
 table Trap   | text: Str {
   open       | "["
   close      | "]"
+  empty      | "[]"
   chord_name | "G"
   backslash  | `\`
   brace      | "\{"
@@ -151,4 +152,39 @@ test "pasted empty brackets are words too" {
   var user = Typist()
   user.press("\x1b[200~[] learn\x1b[201~")
   expect user.app.editor.song.cells == lyric.cells_of("[] learn")
+}
+
+table Scrap | text: Str {
+  open      | "["
+  close     | "]"
+  empty     | "[]"
+  name      | "G"
+  chord     | "[G]"
+  label     | "[Chorus]"
+  remark    | "\{soft}"
+  word      | "la"
+  space     | " "
+  accent    | "\u{301}"
+  invisible | "\u{200b}"
+  line_end  | "\n"
+}
+
+fn words_of(cells: [Cell]) -> Text {
+  cells.split_where(cell => cell is :line_end).map(line => lyric.text_of(line)).join("\n")
+}
+
+test "all that's opened or pasted is a chord, a [] that makes one wait, or words, and is saved" (
+  scraps: List<Scrap>,
+) {
+  text = scraps.map(scrap => scrap.text).join("")
+  parts = text.split_text("[G]").list()
+  words = "{parts[0]}{parts[1..].map(part => part.trim_prefix("[]")).join("")}"
+
+  var user = Typist()
+  user.app.paste_text(text)
+  for song in [read("{text}\n"), copy user.app.editor.song] {
+    for cells in [song.cells, read(write(song)).cells] {
+      expect words_of(cells) == words and lyric.chords_in(cells).size == parts.size - 1
+    }
+  }
 }
