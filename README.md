@@ -32,7 +32,7 @@ Type the words, move to a letter with the arrows or the mouse, press Ctrl-K, and
 
 If you erase a chord's letter, the chord waits over a `_`, and the next word that you type there takes it.
 
-The song's file is text in the style of ChordPro, as in `A[G]mazing [G7]grace`. You can also paste such text into the editor.
+The song's file is text in the style of ChordPro, as in `A[G]mazing [G7]grace`. You can also paste such text into the editor. `[]` straight after a chord, as in `[D][] two`, makes that chord wait. Anywhere else it's words.
 
 Lines are laid out from the left, so right-to-left lyrics aren't supported.
 

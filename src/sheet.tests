@@ -133,3 +133,10 @@ test "the sheet has an empty line wherever the song has one, and nowhere else" (
     .map(verse => reader.reading_of(verse.join([]), " "))
   expect verses == expected
 }
+
+// Pasting them one at a time does this, and no file can.
+test "a long run of marks that each have a cell of their own is printed in good time" {
+  mark = each("\u{301}", "\u{200d}", "\u{fe0f}", "\u{200b}", "\u{1f1fa}")
+  cells = cells_from("a") + List.filled(50_000, Cell.letter(mark, none)) + cells_from(" [G7]x")
+  expect lines(Song { cells }, 72)[2..].any(line => line.ends_with("G7"))
+}

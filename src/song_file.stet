@@ -70,12 +70,12 @@ fn apply(edit target: Song, directive: Directive) {
   }
 }
 
-// The mark that `text` starts with, and the text after it.
-fn mark_in(text: Str) -> (Mark, Str)? {
+// The mark that `text` starts with, and the text after it. [] is only one straight after a chord.
+fn mark_in(text: Str, is_after_chord: Bool) -> (Mark, Str)? {
   inside = try text.strip_prefix("[")
   end = try inside.find_in(brackets)
   (name, rest) = (inside[..end], try inside[end..].strip_prefix("]"))
-  if name.is_empty() { return (:no_letter, rest) }
+  if name.is_empty() and is_after_chord { return (:no_letter, rest) }
   (:chord(try Chord.parse_capitalized(name)), rest)
 }
 
@@ -88,7 +88,8 @@ pub fn read_cells(text: Str) -> List<Cell> {
   while rest.find_in(special) is some(at) {
     words.add(rest[..at])
     rest = rest[at..]
-    if mark_in(rest) is some((mark, after)) {
+    if mark_in(rest, is_after_chord: chord is not none and words.is_empty())
+        is some((mark, after)) {
       add_run(edit cells, chord, replace(edit words, ""))
       chord = if mark is :chord(next) { next } else { none }
       rest = after
@@ -130,26 +131,32 @@ pub fn write(source: Song) -> Text {
 }
 
 fn write_line(cells: [Cell]) -> Text {
-  var line = "", words = ""
+  var line = "", words = "", is_after_chord = false
   for at, cell in cells {
     if cell.chord() is some(chord) {
-      line.add("{escaped(replace(edit words, ""), is_before_chord: true)}[{chord.name()}]")
+      line.add(escaped(replace(edit words, ""), is_after_chord, is_before_chord: true))
+      line.add("[{chord.name()}]")
+      is_after_chord = true
     }
 
     if cell is :letter(text, _) { words.add(text) }
-    if cell is :waiting(_) and cells.get(at + 1) is some(:letter(_, none)) { line.add("[]") }
+    if cell is :waiting(_) and cells.get(at + 1) is some(:letter(_, none)) {
+      line.add("[]")
+      is_after_chord = false
+    }
   }
 
-  line + escaped(words, is_before_chord: false)
+  line + escaped(words, is_after_chord, is_before_chord: false)
 }
 
-fn escaped(words: Str, is_before_chord: Bool) -> Text {
+fn escaped(words: Str, is_after_chord: Bool, is_before_chord: Bool) -> Text {
   var text = "", rest = words
   while rest.find_in(special) is some(at) {
     text.add(rest[..at])
     rest = rest[at..]
-    is_misread =
-      mark_in(rest) is not none or starts_escape(rest) or (rest == "\\" and is_before_chord)
+    is_misread = mark_in(rest, is_after_chord and text.is_empty()) is not none
+      or starts_escape(rest)
+      or (rest == "\\" and is_before_chord)
     if is_misread { text.add("\\") }
     text.add(rest[..1])
     rest = rest[1..]
