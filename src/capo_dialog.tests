@@ -51,3 +51,39 @@ test "with a capo on, the list of keys names the key that's heard" {
   user.press("{ctrl('o')}\r{ctrl('t')}")
   expect user.sees("C    up 2   A D F#m E")
 }
+
+// The row that's marked as best, for a song of this chord and E, if she knows that one, D and E.
+fn advice(played: Str, known: Str) -> Text {
+  var user = Typist.opening("[{played}]one [E]two")
+  user.press("{ctrl('o')}{ctrl('u')}{known} D E")
+  expect user.lyric() == "[{played}]one [E]two" and not user.sees("Not a chord")
+  ["2 2 of 2 best", "none 1 of 2 best"].first_where(row => user.sees(row)) else "another"
+}
+
+test "she knows a chord, however the song and her list spell it" {
+  (played, known) = each(
+    ("B9sus", "A9sus4"),
+    ("B13sus4", "A13sus"),
+    ("Bm6/9", "Am6add9"),
+    ("Bmaj6", "A6"),
+    ("BM6/9", "A6add9"),
+    ("B+9", "A9#5"),
+    ("Bmaj7#5", "A+maj7"),
+    ("B7b9#5", "A7#5b9"),
+    ("B+7b9", "A7(b9,#5)"),
+  )
+
+  expect advice(played, known) == "2 2 of 2 best"
+}
+
+test "she doesn't know a chord that has other notes, however alike their names are" {
+  (played, known) = each(
+    ("B9", "Aadd9"),
+    ("B7sus2", "A7sus"),
+    ("Bm6/9", "A6add9"),
+    ("Bmaj7", "A7"),
+    ("B7+9", "A9#5"),
+  )
+
+  expect advice(played, known) == "none 1 of 2 best"
+}
