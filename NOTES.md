@@ -3,6 +3,8 @@
 ## Open questions
 - What should Ctrl-N do with a space that has a chord over it, as Ctrl-R often leaves? By rules 1 and 10 it stays, and the rest of its run goes. So a line may still start or end with such a space, and a run with two chords keeps two spaces. Those chords could wait instead, or go to the next letter.
 - Should Ctrl-N pass over a chord line that isn't pinned yet, or a doubtful one, and the words under it? They're only words, so it closes them up, and a Ctrl-R after that finds the names above other letters.
+- Should CΔ#5 still count as Cmaj#5, and C7+(9) as C7#9? The ticket on spellings keeps every old match, but never lets different notes count as one. I took the second rule to be the stronger: a Δ with no number has a seventh anywhere in a name, and a + before a bracket is #5.
+- Is C(9) a ninth chord, or Cadd9? Songbooks differ. Brackets make no other difference to the capo advice, so it counts as C9.
 
 ## Rules that must always hold
 1. My chord stays over its letter, whatever I edit elsewhere.
@@ -12,7 +14,7 @@
 5. No capo position leaves more chords that I know than the one suggested, and using a capo doesn't change how the song sounds.
 6. The song that I open tomorrow is the one that I left today.
 7. A verse that I copy or cut, and paste later, is in tune with the rest of my song, whatever I did to the key or the capo in between.
-8. Two spellings of one chord get the same capo advice, and are shifted to the same root.
+8. Two spellings of one chord get the same capo advice, and are shifted to the same root. Chords with different notes, bass notes aside, never count as one.
 9. Ctrl-R puts each chord over the letter that it stood above, loses no chord or sung word, and moves no chord that I'd pinned.
 10. Ctrl-N removes nothing but spaces, and never joins two words or two lines.
 11. After Ctrl-N, one Ctrl-Z brings back the song just as it was.
@@ -42,6 +44,7 @@
 - A note outside the key is spelled by its role, so the key of D has Bb, and the key of F has F#dim and A/C#. A chord's own fifth in the bass is written as a fifth, as in Adim/Eb and C+/G#.
 - With a capo, the chords that are typed, shown and saved are the ones that the hand plays. Shifting the key leaves the capo where it is.
 - The capo advice covers frets 0 to 11. It counts different chords, however often each is played, and a tie goes to the lowest fret. It ignores bass notes, and treats spellings such as A#m6 and Bbmin6, Cmaj9 and CΔ9, or C7#5, C7+5 and C7+, as one chord. Until the user changes the list, she's taken to know twelve open chords.
+- For that advice, a sus is sus4 unless a 2 comes next, so Csus9 is Csus4(9). An aug with no number after it is #5 anywhere, and so is the + in C7+b9. A note that's sharpened or flattened twice over, as in C+7#5, counts once.
 
 ### Chord lines
 - A label may have spaces before it, and needs none after it. Its word is anything up to a space or a colon that isn't a mark, so `Pre-chorus:` and `1:` are labels, and `||:` isn't.

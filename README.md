@@ -75,6 +75,12 @@ Besides the usual names, these songbook spellings may follow a root, at the prom
 
 An o with no 7 isn't a chord, and nor is a double sharp or flat, or anything with two dashes in a row, such as the tablature `B-----3---`. After m, ma needs a number next, so Emma7 is a chord and Emma is a word.
 
+For the capo advice, these also hold within any name, alone or together:
+- `sus` with no number after it is `sus4`.
+- `6/9` is `6add9`, and `maj6` is `6`.
+- `+` or `aug` straight after the root is `#5`.
+- The order of sharpened and flattened notes makes no difference, so `B+7b9` is `B7(b9,#5)`.
+
 No list can be complete. Anything else in square brackets is kept as words, and so is a `{key: …}` line further down, since a song has one key. **A shift or a capo leaves those as they are.** When it moves the chords, the editor says `Not shifted:` and then each different one of these, as far as they fit on the line:
 - Each chord line, doubtful line and detail line among the words, in quotes.
 - Words in square brackets, within one line, that start with a capital from A to H, perhaps after spaces or a `(`. It leaves out those that start with a word of three or more letters that ends at a space, a colon or the closing bracket, such as `[Chorus]` and `[Bridge 2]`.
@@ -108,7 +114,7 @@ These rules are proved of the editor's commands, whenever they finish. That each
 - **Transposing** moves every root and bass note by the same number of semitones. It changes neither the words, the title nor the rest of a chord's name, such as m7. The song's key moves as far, whether you set it or it's guessed, and the heading names that key. With a capo, the key that's heard has its usual name, such as Bb and not A#.
 - **Spelling.** After a shift or a change of capo, the chords are spelled for the key that the song then has. A note of its scale is never a sharp in a flat key, or a flat in any other. Outside the scale, a root on a black key is spelled by its place in the key, and such a bass note by its interval above the root.
 - **The capo.** Moving it doesn't change the pitch at which any chord sounds. The advice counts each of the song's different chords once, and no fret leaves more that you know than the one suggested.
-  - Which names mean the same chord is only tested, and the editor misses some, such as A9sus and A9sus4. So it may miss the best fret unless your list spells a chord as the song does.
+  - Which names mean the same chord is only tested, and the editor misses some, such as A7(9) and A9. So it may miss the best fret unless your list spells a chord as the song does.
 - **Files.** Opening a song writes nothing, and a song only counts as saved once its file has been written. That what's written is the whole song is only tested.
 
 ## What's only tested

@@ -10,49 +10,10 @@ pub type Fret = Int where 0 <= it < 12
 // player who knows D can play it for D/F#.
 pub data Shape { root: Pitch, quality: Text }
 
-// What each sign that's left in a chord's meaning stands for.
-const synonyms: List<(Text, Text)> = [
-  ("(", ""),
-  (")", ""),
-  (",", ""),
-  ("-", "b"),
-  ("+", "#"),
-  ("Δ", "maj"),
-]
-
-// The one spelling that stands for all the ways to write this chord's quality.
-pub fn usual_quality(chord: Chord) -> Text {
-  var text = chord.meaning()
-
-  // A triangle at the end includes the seventh.
-  if text.trim_suffix(")").ends_with("Δ") { text.add("7") }
-
-  // Anywhere but first, these two signs flatten or sharpen a note. A + at the end sharpens the
-  // fifth.
-  if text.starts_with("-") { text = "m{text[1..]}" }
-  if text.starts_with("+") { text = "aug{text[1..]}" }
-  if text.ends_with("+") { text.add("5") }
-
-  for (other, usual) in synonyms { text = text.replace(other, usual) }
-  written_out(text)
-}
-
-table written_out(quality: Str) -> Str {
-  "maj"            => ""
-  "ø" or "ø7"      => "m7b5"
-  "sus"            => "sus4"
-  "7sus" or "sus7" => "7sus4"
-  "mb5"            => "dim"
-  "#5" or "aug5"   => "aug"
-  "7#5" or "7aug"  => "aug7"
-  "69" or "6add9"  => "6/9"
-  else             => quality
-}
-
 pub fn Shape.of(chord: Chord) -> Shape {
-  claim result.root == chord.root.pitch() and result.quality == usual_quality(chord)
+  claim result.root == chord.root.pitch() and result.quality == chord.usual_quality()
 
-  Shape { root: chord.root.pitch(), quality: usual_quality(chord) }
+  Shape { root: chord.root.pitch(), quality: chord.usual_quality() }
 }
 
 // The different shapes among these chords.

@@ -58,6 +58,15 @@ table Kind           | spellings: Str {
   minor_added_ninth  | "Cmadd9 Cm(add9) Cmiadd9"
   minor_six_nine     | "Cm6/9 Cm69 Cm6(9) Cmi6/9"
   seven_nine         | "C7(9) C7/9"
+  augmented_ninth    | "C9#5 C+9 Caug9 C9+ C9aug"
+  augmented_altered  | "C7#5b9 C7b9+ C7+b9 C7+(b9) C7aug(b9) C+7-9 C+7#5b9"
+  three_altered      | "C7b9#11b13 C7b13b9#11 C7(#11,b13,b9)"
+  altered_thirteenth | "C7(b9,13) C7(13,b9)"
+  sharp_ninth_after  | "C7(9+) C7(9#)"
+  sharp_fifth_nine   | "C7(9,#5) C7+(9)"
+  suspended_ninth    | "Csus9 Csus(9) Csus4(9)"
+  flat_six_nine      | "Cmb6/9 Cmb6add9"
+  ninth_flat_six     | "Cm9b6"
   no_third           | "C7no3 C7(no3) C7omit3 C7(omit3)"
 }
 

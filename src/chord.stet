@@ -1,5 +1,6 @@
 // Chord names, such as G, F#m7 and D/F#.
 import ./note { Accidental, Note, read_note }
+import ./quality { usual_spelling }
 
 // What follows the root, such as "m7" or "sus4". It's kept as it was typed.
 pub type Quality = Text where is_quality(it)
@@ -103,11 +104,20 @@ pub fn Chord.name(self) -> Text {
 // is, and not by how it was typed.
 pub fn Chord.meaning(self) -> Text { meaning_of(@quality) else panic("it's a quality") }
 
+// The one spelling that stands for all the ways to write this chord's quality.
+pub fn Chord.usual_quality(self) -> Text { usual_spelling(@meaning()) }
+
 // The three notes that a chord is built on. A suspended chord or a power chord has no third.
 pub type Triad = major | minor | diminished | no_third
 
 pub fn Chord.triad(self) -> Triad {
-  meaning = @meaning()
+  // The usual spelling names the third first, unlike +m7, but it's too slow to get for every chord.
+  meaning = if @quality.bytes is ['+' | '(', ..] or @quality.starts_with("aug") {
+    @usual_quality()
+  } else {
+    @meaning()
+  }
+
   if meaning.starts_with("dim") or meaning.starts_with("ø") { return :diminished }
   if meaning.starts_with("-") or (meaning.starts_with("m") and not meaning.starts_with("maj")) {
     return if says_flat_five(meaning) { :diminished } else { :minor }
@@ -123,10 +133,7 @@ fn says_flat_five(meaning: Str) -> Bool {
 
 // Whether the chord's fifth is lowered, as in Cdim and C7b5, or raised, as in Caug and C7#5.
 pub fn Chord.fifth(self) -> Accidental {
-  meaning = @meaning()
-  if @triad() is :diminished or says_flat_five(meaning) { return :flat }
-  is_raised = meaning.starts_with("+")
-    or meaning.ends_with("+")
-    or ["aug", "#5", "+5"].any(word => meaning.contains(word))
-  if is_raised { :sharp } else { :plain }
+  usual = @usual_quality()
+  if @triad() is :diminished or usual.contains("b5") { return :flat }
+  if usual.contains("#5") or usual.contains("aug") { :sharp } else { :plain }
 }
