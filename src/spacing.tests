@@ -109,3 +109,37 @@ test "an indented directive is still words when the song is next opened" {
   song = user.app.editor.song
   expect song.capo == 0 and song_file.read(song_file.write(song)) == song
 }
+
+test "a chord line and its words keep their columns until Ctrl-R has pinned them" {
+  unpinned = "G       C         D\nAmazing grace how sweet  "
+  var user = Typist.opening("  Grace\n{unpinned}\nthe   sound")
+  user.press(ctrl('n'))
+  expect user.file() == "Grace\n{unpinned}\nthe sound"
+  expect user.sees("\n Removed 4 spaces. Not pinned yet: “G C D”\n")
+  user.press(ctrl('n'))
+  expect user.app.notice == "Not pinned yet: “G C D”"
+  user.press(ctrl('r'))
+  expect user.app.notice == "Pinned 3 chords."
+  user.press(ctrl('n'))
+  expect user.app.notice == "Removed 2 spaces."
+  expect user.file() == "Grace\n[G]Amazing [C]grace how [D]sweet\nthe sound"
+}
+
+test "a doubtful line stays too, and the line below only stays if it would take the chords" {
+  doubtful = "G       C*        D\nAmazing  grace"
+  expect after_closing("{doubtful}\nIntro:  G   C\none   two\nEm    C\n[G]six   ten")
+    == (
+      "{doubtful}\nIntro:  G   C\none two\nEm    C\n[G]six ten",
+      "Removed 4 spaces. Not pinned yet: “G C* D” “Intro: G C” “Em C”",
+    )
+}
+
+test "selected words stay under their chord line, which is quoted, and there's nothing to undo" {
+  text = "G     C\none   two\nD     Em\nsix   ten"
+  var user = Typist.opening(text)
+  user.press("{right.repeat(15)}{shift_right}{ctrl('n')}")
+  expect user.app.notice == "Not pinned yet: “G C”"
+  expect user.file() == text and not user.app.editor.has_selection()
+  user.press(ctrl('z'))
+  expect user.app.notice == "There's nothing to undo."
+}
