@@ -52,6 +52,21 @@ pub fn kind_of(line: [Cell]) -> Kind {
 
 pub fn is_chord_line(line: [Cell]) -> Bool { kind_of(line) is :chords(_) }
 
+pub type Line { pub readonly cells: [Cell], pub readonly kind: Kind, pub readonly is_chosen: Bool }
+  claim (@kind is :already_pinned) == @cells.any(cell => cell.chord() is not none)
+
+// A line is chosen if it has any of the cells from `from` up to `to`.
+pub fn lines_of(cells: [Cell], from: Size, to: Size) -> List<Line> {
+  var lines = List<Line>(), start = 0
+  for line in cells.split_where(cell => cell is :line_end) {
+    is_chosen = max(from, start) < min(to, start + line.size)
+    lines.push(Line { cells: line, kind: kind_of(line), is_chosen })
+    start += line.size + 1
+  }
+
+  lines
+}
+
 // Each run is an item, or the spaces beside one.
 fn take_apart(label: [Cell], runs: [[Cell]]) -> ChordLine {
   var chords = List<Placed>(), rest = copy label, column = width_of(label)

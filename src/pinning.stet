@@ -1,5 +1,5 @@
 // Turns chord lines, which are only words, into chords that are pinned to letters.
-import ./chord_line { Kind, Placed }
+import ./chord_line { Line, Placed, lines_of }
 import ./layout { letter_width }
 import ./lyric { Cell, chords_in, words_in }
 import ./chord { Chord }
@@ -21,21 +21,6 @@ pub fn Report.notice(self) -> Text {
   }
 
   if @doubtful.is_empty() { outcome } else { "{outcome} Not read: {@doubtful.join(" ")}" }
-}
-
-type Line { cells: [Cell], kind: Kind, is_chosen: Bool }
-  claim (@kind is :already_pinned) == @cells.any(cell => cell.chord() is not none)
-
-// A line is chosen if it has any of the cells from `from` up to `to`.
-fn lines_of(cells: [Cell], from: Size, to: Size) -> List<Line> {
-  var lines = List<Line>(), start = 0
-  for line in cells.split_where(cell => cell is :line_end) {
-    is_chosen = max(from, start) < min(to, start + line.size)
-    lines.push(Line { cells: line, kind: chord_line.kind_of(line), is_chosen })
-    start += line.size + 1
-  }
-
-  lines
 }
 
 // Pins the chord lines that have any of the cells from `from` up to `to`.
