@@ -1,8 +1,6 @@
 # Notes
 
 ## Open questions
-- What should Ctrl-N do with a space that has a chord over it, as Ctrl-R often leaves? By rules 1 and 10 it stays, and the rest of its run goes. So a line may still start or end with such a space, and a run with two chords keeps two spaces. Those chords could wait instead, or go to the next letter.
-- Should Ctrl-N pass over a chord line that isn't pinned yet, or a doubtful one, and the words under it? They're only words, so it closes them up, and a Ctrl-R after that finds the names above other letters.
 - Should CΔ#5 still count as Cmaj#5, and C7+(9) as C7#9? The ticket on spellings keeps every old match, but never lets different notes count as one. I took the second rule to be the stronger: a Δ with no number has a seventh anywhere in a name, and a + before a bracket is #5.
 - Is C(9) a ninth chord, or Cadd9? Songbooks differ. Brackets make no other difference to the capo advice, so it counts as C9.
 
@@ -18,6 +16,7 @@
 9. Ctrl-R puts each chord over the letter that it stood above, loses no chord or sung word, and moves no chord that I'd pinned.
 10. Ctrl-N removes nothing but spaces, and never joins two words or two lines.
 11. After Ctrl-N, one Ctrl-Z brings back the song just as it was.
+12. Ctrl-N and then Ctrl-R put every chord over the letter that Ctrl-R alone would.
 
 ## Other rules
 ### Editing
@@ -61,6 +60,7 @@
 - Of a run between words that has no chord, the first space is the one that stays, so a cursor there stays too.
 - If a run loses a space, those that stay become ordinary ones, under any chords that they had. A run that loses none stays as it is.
 - A zero-width space counts as a word, and so does a space that bears an accent.
+- `Not pinned yet:` quotes a line even if neither it nor its words have an extra space. A doubtful line that has a label is taken to keep it once it's mended, so the line under it is closed up.
 - A selected waiting chord chooses its line, as a letter does. The selection ends even if there's no space to remove.
 
 ### The sheet

@@ -52,8 +52,9 @@ It has limits:
 - A printed sheet's hyphens and wrapping stay in the words.
 
 ## Extra spaces
-Such sheets are often indented, and padded to make room for their chords. The editor makes its own room, so Ctrl-N closes that up and says how many spaces it removed. One Ctrl-Z undoes it. **Press Ctrl-R first,** since a chord line that isn't pinned yet is closed up like any other words, and loses its columns.
+Such sheets are often indented, and padded to make room for their chords. The editor makes its own room, so Ctrl-N closes that up and says how many spaces it removed. One Ctrl-Z undoes it.
 
+- Until Ctrl-R has pinned them, it leaves each chord line and doubtful line as it is, and the line under one if that would take its chords. It quotes each different one that it passed over, or whose words it passed over, after `Not pinned yet:`.
 - Spaces of any kind go from the start and the end of a line. A line of only spaces becomes empty.
 - Any other run of two or more becomes one ordinary space. A waiting chord counts as a word.
 - A space that has a chord over it always stays, and the rest of its run goes.
@@ -106,8 +107,9 @@ These rules are proved of the editor's commands, whenever they finish. That each
   - It never replaces a title. If there's a selection, or the song already has a chord, a key or a capo, it leaves the title, the key that you've set and the capo alone.
 - **Ctrl-N** removes nothing but spaces, and never joins two words or two lines. Which characters count as spaces is only tested.
   - Each chord stays over its letter, or over a space between the same letters, or waits where it did.
+  - It doesn't change a chord line, a doubtful line, or words just under one that has no label. Telling the kinds of line apart is only tested.
   - With a selection, it changes only the lines that hold a selected letter, and the selection ends.
-  - Each space that's left in the lines that it closes up has a chord, or stands alone between two words. If that was already so, the song doesn't change.
+  - In each other line that it's asked to close up, each space that's left has a chord, or stands alone between two words. If that was already so, the line doesn't change.
   - Its count is how many fewer spaces there are. It leaves the title, the capo and any key that you've set alone.
 - **Wrapping** gives each letter and its chord one column in one row, and leaves none out. Letters don't overlap, chords have a space between them, and nothing crosses the margin unless it's too wide for a row of its own.
 - **Dividing rows into pages** keeps them all, in order, and each row's chords with its words. No page gets more than 60 lines.
@@ -124,8 +126,8 @@ These rules are proved of the editor's commands, whenever they finish. That each
 - Splitting text into letters, and measuring letters and chords.
 - Choosing where to wrap and where to end a page, and turning rows into the text of the sheet and the screen. Generated songs are read back from both as a singer would read them, with wide letters, waiting chords, page breaks and scrolling. So it's only tested that words and verses stay whole.
 - Reading and writing the names of chords and keys, telling a chord's triad and fifth from its name, whether the guessed key is the one that a musician would name, and which spellings count as one chord, for the capo and for spelling.
-- For Ctrl-R: telling the kinds of line apart, finding a chord line's names and columns and what's left of it, which lines are chosen and which stand alone, parting the song into lines and joining them again, and reading the heading. Generated sheets are compared with a slow model, and generated songs are printed and read back with Ctrl-R. Its notices and the hint about it are tested by examples.
-- For Ctrl-N: which letters are spaces, which kind of space is left, where the cursor goes, that one Ctrl-Z undoes it, and its notice. Generated lyrics are compared with a slow model.
+- For Ctrl-R: telling the kinds of line apart, finding a chord line's names and columns and what's left of it, which lines stand alone, joining the lines again, and reading the heading. Generated sheets are compared with a slow model, and generated songs are printed and read back with Ctrl-R. Its notices and the hint about it are tested by examples.
+- For Ctrl-N: that Ctrl-R then puts each chord where it would have, which letters are spaces, which kind of space is left, where the cursor goes, that one Ctrl-Z undoes it, and its notice. Generated lyrics and sheets are compared with slow models.
 - What the `Not shifted:` notice names, and when it's shown.
 - That a saved song reads back the same, which lines of a file are its heading, and that another program's lines are kept.
 - When a song is saved, including on a failing disk and with two editors on one file, when Ctrl-S may overwrite another's change, and the name of the sheet's file.

@@ -2,7 +2,7 @@
 import unicode
 import ./chord { Chord }
 import ./layout { letter_width }
-import ./lyric { Cell, is_gap, skip, text_of }
+import ./lyric { Cell, is_gap, lines_in, skip, text_of }
 
 // A chord, and the column that its name starts in.
 pub data Placed { chord: Chord, column: Size }
@@ -17,7 +17,7 @@ pub data ChordLine {
 pub type Kind =
   | chords(ChordLine)
   // It's mostly chord names, but has something else too.
-  | doubtful
+  | doubtful(has_label: Bool)
   // It's blank, or only a label.
   | wordless
   | already_pinned
@@ -47,16 +47,35 @@ pub fn kind_of(line: [Cell]) -> Kind {
   }
 
   if names >= 1 and others == 0 and not has_dashes { return :chords(take_apart(label, runs)) }
-  if names >= 2 and names >= others { :doubtful } else { :words }
+  if names >= 2 and names >= others { :doubtful(not label.is_empty()) } else { :words }
 }
 
 pub fn is_chord_line(line: [Cell]) -> Bool { kind_of(line) is :chords(_) }
 
+// Whether this line's chords go over the next, once it's mended if it's doubtful.
+pub fn Kind.hands_down_to(self, next: Kind) -> Bool {
+  next is :words and match self {
+    :chords(found) => not found.has_label
+    :doubtful(has_label) => not has_label
+    :wordless | :already_pinned | :words => false
+  }
+}
+
 pub type Line { pub readonly cells: [Cell], pub readonly kind: Kind, pub readonly is_chosen: Bool }
   claim (@kind is :already_pinned) == @cells.any(cell => cell.chord() is not none)
 
+spec fn start_of(lines: [[Cell]], at: Int) -> Int { lines[..at].sum(line => line.size + 1) }
+
 // A line is chosen if it has any of the cells from `from` up to `to`.
 pub fn lines_of(cells: [Cell], from: Size, to: Size) -> List<Line> {
+  claim result.size == lines_in(cells).size
+  claim every at in 0..result.size {
+    start = start_of(lines_in(cells), at)
+    result[at].cells == lines_in(cells)[at]
+      and result[at].kind == kind_of(result[at].cells)
+      and result[at].is_chosen == (max(from, start) < min(to, start + result[at].cells.size))
+  }
+
   var lines = List<Line>(), start = 0
   for line in cells.split_where(cell => cell is :line_end) {
     is_chosen = max(from, start) < min(to, start + line.size)
@@ -65,6 +84,16 @@ pub fn lines_of(cells: [Cell], from: Size, to: Size) -> List<Line> {
   }
 
   lines
+}
+
+// The line at `at` is a chord line or a doubtful one, or the words under one that has no label.
+pub spec fn needs_columns(lines: [Line], at: Int) -> Bool {
+  match lines[at].kind {
+    :chords(_) | :doubtful(_) => true
+    :words => at > 0
+      and (lines[at - 1].kind is :chords(ChordLine { has_label: false, .. }) | :doubtful(false))
+    :wordless | :already_pinned => false
+  }
 }
 
 // Each run is an item, or the spaces beside one.

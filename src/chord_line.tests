@@ -53,7 +53,7 @@ test "another line is doubtful if it has two names or more, which are at least h
     "G C ((2x))",
   )
 
-  expect kind(line) is :doubtful
+  expect kind(line) is :doubtful(_)
 }
 
 table Item | text: Str {
@@ -77,7 +77,7 @@ test "a name with dashes after it counts as a name for a doubtful line, but not 
   if items.has(:name) and items.all(item => item is :name | :mark) {
     expect found is :chords(_)
   } else if names >= 2 and names >= others {
-    expect found is :doubtful
+    expect found is :doubtful(_)
   } else {
     expect found is :words
   }

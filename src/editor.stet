@@ -2,6 +2,7 @@
 import unicode
 import ./capo { Fret }
 import ./chord { Chord }
+import ./chord_line { lines_of }
 import ./heading
 import ./history { Direction, History, Standing }
 import ./key { Key }
@@ -11,7 +12,7 @@ import ./motion { Motion }
 import ./note { Pitch, moved_by }
 import ./pinning { Report }
 import ./song { Song, is_brought_along, is_in_new_key, is_transposed, same_details }
-import ./spacing { contents, contents_add_up, is_neat }
+import ./spacing { are_closed_up, contents }
 
 // Edits of one kind in a row are undone together.
 type Run = typing | erasing
@@ -291,52 +292,24 @@ pub fn Editor.pin_chord_lines(edit self) -> Report {
   report
 }
 
-// Closes up the lines that hold a selected letter, or else all. Returns how many spaces went.
-pub fn Editor.close_up_spaces(edit self) -> Size {
+// Closes up the lines that hold a selected letter, or else all, but none that waits for Ctrl-R.
+pub fn Editor.close_up_spaces(edit self) -> spacing.Report {
   // Nothing goes but spaces, no two words or lines are joined, and each chord keeps its place.
   spec was = old @song.cells
-  claim contents(@song.cells) == contents(was) and result == was.size - @song.cells.size
+  claim contents(@song.cells) == contents(was) and result.removed == was.size - @song.cells.size
   claim same_details(@song, old @song) and has_counted_move(old self, self, 0)
 
-  spec start = if old @has_selection() { old @selected_lines().0 } else { 0 }
-  spec end = if old @has_selection() { old @selected_lines().1 } else { was.size }
-  claim only_changes(was, @song.cells, start, end) and is_neat(@song.cells[start..end - result])
-  claim if is_neat(was[start..end]) { @song.cells == was }
+  spec start = if old @has_selection() { old @selection().0 } else { 0 }
+  spec end = if old @has_selection() { old @selection().1 } else { was.size }
+  claim are_closed_up(lines_of(was, start, end), @song.cells)
   claim not @has_selection()
 
-  (from, to) = if @has_selection() { @selected_lines() } else { (0, @song.cells.size) }
-  (closed, cursor) = spacing.close_up(@song.cells[from..to], @cursor - from)
-  proof contents_add_up(was[..from], was[from..to])
-  proof contents_add_up(was[..to], was[to..])
-  proof contents_add_up(was[..from], closed)
-  proof contents_add_up(was[..from] + closed, was[to..])
+  (from, to) = if @has_selection() { @selection() } else { (0, @song.cells.size) }
+  (cells, report) = spacing.close_up_lines(@song.cells, from, to, @cursor)
   @begin_edit()
-  lyric.splice(edit @song.cells, from, to, closed)
-  @place_cursor(from + cursor)
-  to - from - closed.size
-}
-
-// The selection, with the rest of each line that it has a letter of.
-fn Editor.selected_lines(self) -> (Size, Size) {
-  require @has_selection()
-
-  // It adds just the cells that share a line with the first or the last selected one.
-  spec first = @selection().0
-  spec last = @selection().1 - 1
-  claim result.0 <= first and last < result.1 <= @song.cells.size
-  claim every at in 0..first {
-    (result.0 <= at) == every i in at..=first { @song.cells[i] is not :line_end }
-  }
-
-  claim every at in last + 1..@song.cells.size {
-    (at < result.1) == every i in last..=at { @song.cells[i] is not :line_end }
-  }
-
-  cells = @song.cells
-  (from, to) = @selection()
-  start = if cells[from] is :line_end { from } else { lyric.line_start(cells, from) }
-  end = if cells[to - 1] is :line_end { to } else { lyric.line_end(cells, to) }
-  (start, end)
+  @song.cells = cells
+  @place_cursor(report.cursor)
+  report
 }
 
 // Copying and cutting take the selection, or else the cursor's whole line.

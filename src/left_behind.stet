@@ -10,7 +10,7 @@ pub fn notice(cells: [Cell]) -> Text {
   var found = Set<Text>()
   for line in cells.split_where(cell => cell is :line_end) {
     words = lyric.text_of(line)
-    if chord_line.kind_of(line) is :chords(_) | :doubtful or Details.parse(words) is not none {
+    if chord_line.kind_of(line) is :chords(_) | :doubtful(_) or Details.parse(words) is not none {
       found.add(chord_line.quoted(line))
     }
 

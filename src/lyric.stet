@@ -72,6 +72,8 @@ pub fn text_of(cells: [Cell]) -> Text {
   words
 }
 
+pub spec fn lines_in(cells: [Cell]) -> [[Cell]] { cells.split_where(cell => cell is :line_end) }
+
 // Where the line that holds the position `at` starts.
 pub fn line_start(cells: [Cell], at: Size) -> Size {
   if cells[..at].find_last_where(cell => cell is :line_end) is some(end) { end + 1 } else { 0 }

@@ -1,5 +1,5 @@
 // Turns chord lines, which are only words, into chords that are pinned to letters.
-import ./chord_line { Line, Placed, lines_of }
+import ./chord_line { Line, Placed, lines_of, needs_columns }
 import ./layout { letter_width }
 import ./lyric { Cell, chords_in, words_in }
 import ./chord { Chord }
@@ -30,7 +30,7 @@ pub fn pin_lines(cells: [Cell], from: Size, to: Size) -> (List<Cell>, Report) {
   var first_doubtful: Size? = none, first_chord: Size? = none
   for at, line in lines {
     if line.is_chosen and line.kind is :chords(found) { count += found.chords.size }
-    if line.is_chosen and line.kind is :doubtful {
+    if line.is_chosen and line.kind is :doubtful(_) {
       doubtful.add(chord_line.quoted(line.cells))
       first_doubtful = first_doubtful else pinned.size
     }
@@ -53,6 +53,9 @@ fn rewritten(lines: [Line], at: Size) -> List<Cell>? {
   claim if was.cells.any(cell => cell.chord() is not none) {
     result is some(now) and now == was.cells
   }
+
+  // So Ctrl-N, which passes over those lines, can't change where a chord goes.
+  claim if not needs_columns(lines, at) { result is some(now) and now == was.cells }
 
   claim if was.is_chosen and was.kind is :chords(found) {
     if handed_down(lines, at) is none {
@@ -85,11 +88,7 @@ fn rewritten(lines: [Line], at: Size) -> List<Cell>? {
 fn handed_down(lines: [Line], at: Int) -> [Placed]? {
   (line, next) = (try lines.get(at), try lines.get(at + 1))
   :chords(found) = line.kind else return none
-  if line.is_chosen and not found.has_label and next.kind is :words {
-    found.chords[..]
-  } else {
-    none
-  }
+  if line.is_chosen and line.kind.hands_down_to(next.kind) { found.chords[..] } else { none }
 }
 
 // The columns that the words took before any chord waited among them.

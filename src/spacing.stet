@@ -1,13 +1,27 @@
 // Closes up the extra spaces in a lyric.
 import ./chord { Chord }
-import ./lyric { Cell, is_gap, skip }
+import ./chord_line { Line, lines_of, needs_columns }
+import ./lyric { Cell, is_gap, lines_in, skip }
 
-pub fn notice(removed: Size) -> Text {
-  match removed {
+pub data Report {
+  // How many spaces went.
+  removed: Size,
+  // Each different chord line or doubtful line that was passed over, or whose words were, in
+  // quotes.
+  unpinned: List<Text>,
+  cursor: Size,
+}
+
+pub fn Report.notice(self) -> Text {
+  outcome: Text = match @removed {
     0 => "No extra spaces."
     1 => "Removed 1 space."
-    else => "Removed {removed} spaces."
+    else => "Removed {@removed} spaces."
   }
+
+  if @unpinned.is_empty() { return outcome }
+  warning = "Not pinned yet: {@unpinned.join(" ")}"
+  if @removed == 0 { warning } else { "{outcome} {warning}" }
 }
 
 // All that a lyric holds, apart from how many spaces there are in each place, and of what kind.
@@ -33,7 +47,7 @@ spec fn has_word_at(cells: [Cell], at: Int) -> Bool {
 }
 
 // Each space has a chord, or stands alone between two words.
-pub spec fn is_neat(cells: [Cell]) -> Bool {
+spec fn is_neat(cells: [Cell]) -> Bool {
   every at in 0..cells.size {
     if is_gap(cells[at]) and cells[at].chord() is none {
       has_word_at(cells, at - 1) and has_word_at(cells, at + 1)
@@ -41,8 +55,62 @@ pub spec fn is_neat(cells: [Cell]) -> Bool {
   }
 }
 
-// Takes whole lines. Returns them without their extra spaces, and where the cursor then is.
-pub fn close_up(cells: [Cell], cursor: Size) -> (List<Cell>, Size) {
+// Each chosen line is neat, unless Ctrl-R needs its columns. The rest are as they were, and so is a
+// line that was neat already.
+pub spec fn are_closed_up(lines: [Line], cells: [Cell]) -> Bool {
+  after = lines_in(cells)
+  after.size == lines.size and every at in 0..lines.size {
+    if lines[at].is_chosen and not needs_columns(lines, at) and not is_neat(lines[at].cells) {
+      is_neat(after[at])
+    } else {
+      after[at] == lines[at].cells
+    }
+  }
+}
+
+// Closes up the lines that have any of the cells from `from` up to `to`, unless Ctrl-R still needs
+// their columns.
+pub fn close_up_lines(cells: [Cell], from: Size, to: Size, cursor: Size) -> (List<Cell>, Report) {
+  claim contents(result.0) == contents(cells) and result.1.removed == cells.size - result.0.size
+  claim are_closed_up(lines_of(cells, from, to), result.0)
+
+  lines = lines_of(cells, from, to)
+  var closed = List<Cell>(), unpinned = Set<Text>(), start: Size = 0, new_cursor: Size = 0
+  for at, line in lines {
+    names = names_for(lines, at)
+    if line.is_chosen and names is some(found) { unpinned.add(chord_line.quoted(found)) }
+    offset = max(cursor - start, 0)
+    (now, landing) = if line.is_chosen and names is none {
+      close_up(line.cells, offset)
+    } else {
+      (copy line.cells, offset)
+    }
+
+    if at > 0 { closed.push(:line_end) }
+    if start <= cursor <= start + line.cells.size { new_cursor = closed.size + landing }
+    closed.append(now)
+    start += line.cells.size + 1
+  }
+
+  report = Report {
+    removed: cells.size - closed.size,
+    unpinned: unpinned.keys(),
+    cursor: new_cursor,
+  }
+
+  (closed, report)
+}
+
+// The chord line or doubtful line that the line at `at` is, or would take its chords from.
+fn names_for(lines: [Line], at: Size) -> [Cell]? {
+  line = lines[at]
+  if line.kind is :chords(_) | :doubtful(_) { return line.cells }
+  above = try lines.get(at - 1)
+  if above.kind.hands_down_to(line.kind) { above.cells } else { none }
+}
+
+// Returns a line without its extra spaces, and where the cursor then is.
+fn close_up(cells: [Cell], cursor: Size) -> (List<Cell>, Size) {
   claim contents(result.0) == contents(cells) and is_neat(result.0)
   claim if is_neat(cells) { result.0 == cells }
 
@@ -116,7 +184,7 @@ proof fn spaces_add_their_chords(before: [Cell], run: [Cell]) {
 }
 
 // A lyric can be read in two parts, unless that splits a word.
-pub proof fn contents_add_up(first: [Cell], second: [Cell]) {
+proof fn contents_add_up(first: [Cell], second: [Cell]) {
   require not (has_word_at(first, first.size - 1) and has_word_at(second, 0))
   claim contents(first + second) == contents(first) + contents(second)
 

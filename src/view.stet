@@ -10,7 +10,6 @@ import ./key_dialog
 import ./page
 import ./sheet_dialog
 import ./song { Song }
-import ./spacing
 
 const bar_style = Style { reverse: true }
 const notice_style = Style { color: :yellow }
@@ -76,7 +75,7 @@ fn commands(edit app: App) {
   ])
   if is_ctrl('k') { app.mode = :naming_chord("") }
   if is_ctrl('r') { app.notice = app.editor.pin_chord_lines().notice() }
-  if is_ctrl('n') { app.notice = spacing.notice(app.editor.close_up_spaces()) }
+  if is_ctrl('n') { app.notice = app.editor.close_up_spaces().notice() }
   if is_ctrl('t') { key_dialog.open(edit app) }
   if is_ctrl('o') { capo_dialog.open(edit app) }
   if is_ctrl('e') { details_dialog.open(edit app) }
