@@ -107,17 +107,18 @@ pub fn Chord.meaning(self) -> Text { meaning_of(@quality) else panic("it's a qua
 // The one spelling that stands for all the ways to write this chord's quality.
 pub fn Chord.usual_quality(self) -> Text { usual_spelling(@meaning()) }
 
+// The meaning, with its third first and no +, unlike +m7 or 7+b9. The usual spelling is always so,
+// but it's too slow to get for every chord at each key press.
+fn Chord.plain_meaning(self) -> Text {
+  is_plain = not (@quality.has('+') or @quality.starts_with("(") or @quality.starts_with("aug"))
+  if is_plain { @meaning() } else { @usual_quality() }
+}
+
 // The three notes that a chord is built on. A suspended chord or a power chord has no third.
 pub type Triad = major | minor | diminished | no_third
 
 pub fn Chord.triad(self) -> Triad {
-  // The usual spelling names the third first, unlike +m7, but it's too slow to get for every chord.
-  meaning = if @quality.bytes is ['+' | '(', ..] or @quality.starts_with("aug") {
-    @usual_quality()
-  } else {
-    @meaning()
-  }
-
+  meaning = @plain_meaning()
   if meaning.starts_with("dim") or meaning.starts_with("ø") { return :diminished }
   if meaning.starts_with("-") or (meaning.starts_with("m") and not meaning.starts_with("maj")) {
     return if says_flat_five(meaning) { :diminished } else { :minor }
@@ -133,7 +134,7 @@ fn says_flat_five(meaning: Str) -> Bool {
 
 // Whether the chord's fifth is lowered, as in Cdim and C7b5, or raised, as in Caug and C7#5.
 pub fn Chord.fifth(self) -> Accidental {
-  usual = @usual_quality()
-  if @triad() is :diminished or usual.contains("b5") { return :flat }
-  if usual.contains("#5") or usual.contains("aug") { :sharp } else { :plain }
+  meaning = @plain_meaning()
+  if @triad() is :diminished or says_flat_five(meaning) { return :flat }
+  if meaning.contains("#5") or meaning.contains("aug") { :sharp } else { :plain }
 }

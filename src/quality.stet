@@ -21,7 +21,8 @@ const synonyms: List<(Text, Text)> = [
   ("b69", "b6add9"),
 ]
 
-const sharp_or_flat = ascii_set("#b")
+const altered_notes: List<Text> =
+  [2, 3, 4, 5, 6, 7, 9, 11, 13].flat_map(number => ["b{number}", "#{number}"])
 
 // The one spelling that stands for all the ways to write a quality, given in the usual words. Its
 // sharpened and flattened notes come last, as in 7sus4(#5,b9).
@@ -69,22 +70,14 @@ fn implied_number(text: Str, next: Char?) -> Str {
   if text.ends_with("aug") or (text.ends_with("#") and next is not none) { "5" } else { "" }
 }
 
-// Returns what's left, and each different note that has a sharp or a flat, in sorted order.
-fn split_off_altered(text: Str) -> (Text, List<Str>) {
-  var kept = "", altered = List<Str>(), rest = text
-  while rest.find_in(sharp_or_flat) is some(at) {
-    size = match rest.bytes[at + 1..] {
-      ['1', _, ..] => 3
-      ['2'..='9', ..] => 2
-      else => 1
-    }
+// Returns what's left, and the different notes that have a sharp or a flat, in a fixed order.
+fn split_off_altered(text: Str) -> (Text, List<Text>) {
+  altered = altered_notes.filter(note => text.contains(note))
 
-    kept.add(rest[..at])
-    if size == 1 { kept.add(rest[at..at + 1]) } else { altered.push(rest[at..at + size]) }
-    rest = rest[at + size..]
-  }
-
-  (kept + rest, Set.of(altered).keys().sorted())
+  // A space keeps the first b of bb7 from joining the next number.
+  var rest = copy text
+  for note in altered { rest = rest.replace(note, " ") }
+  (rest.replace(" ", ""), altered)
 }
 
 // These hold only of a whole name.
