@@ -55,16 +55,18 @@ spec fn is_neat(cells: [Cell]) -> Bool {
   }
 }
 
-// Each chosen line is neat, unless Ctrl-R needs its columns. The rest are as they were, and so is a
-// line that was neat already.
 pub spec fn are_closed_up(lines: [Line], cells: [Cell]) -> Bool {
   after = lines_in(cells)
-  after.size == lines.size and every at in 0..lines.size {
-    if lines[at].is_chosen and not needs_columns(lines, at) and not is_neat(lines[at].cells) {
-      is_neat(after[at])
-    } else {
-      after[at] == lines[at].cells
-    }
+  after.size == lines.size and every at in 0..lines.size { is_closed_up(lines, at, after[at]) }
+}
+
+// A chosen line is now neat, unless Ctrl-R needs its columns. Any other is as it was, and so is one
+// that was neat already.
+spec fn is_closed_up(lines: [Line], at: Int, now: [Cell]) -> Bool {
+  if lines[at].is_chosen and not needs_columns(lines, at) and not is_neat(lines[at].cells) {
+    is_neat(now)
+  } else {
+    now == lines[at].cells
   }
 }
 
@@ -76,7 +78,13 @@ pub fn close_up_lines(cells: [Cell], from: Size, to: Size, cursor: Size) -> (Lis
 
   lines = lines_of(cells, from, to)
   var closed = List<Cell>(), unpinned = Set<Text>(), start: Size = 0, new_cursor: Size = 0
+  spec var done: [Cell] = []
   for at, line in lines {
+    invariant done == joined(lines_in(cells)[..at])
+    invariant contents(closed) == contents(done)
+    invariant if at == 0 { closed.is_empty() } else { lines_in(closed).size == at }
+    invariant every i in 0..at { is_closed_up(lines, i, lines_in(closed)[i]) }
+
     names = names_for(lines, at)
     if line.is_chosen and names is some(found) { unpinned.add(chord_line.quoted(found)) }
     offset = max(cursor - start, 0)
@@ -86,12 +94,21 @@ pub fn close_up_lines(cells: [Cell], from: Size, to: Size, cursor: Size) -> (Lis
       (copy line.cells, offset)
     }
 
+    prove is_closed_up(lines, at, now)
+    proof if at > 0 {
+      add_line(done, line.cells)
+      add_line(closed, now)
+    }
+
+    proof one_line(now)
+    spec done = if at > 0 { done + [Cell.line_end] + line.cells } else { line.cells }
     if at > 0 { closed.push(:line_end) }
     if start <= cursor <= start + line.cells.size { new_cursor = closed.size + landing }
     closed.append(now)
     start += line.cells.size + 1
   }
 
+  proof lines_rejoin(cells)
   report = Report {
     removed: cells.size - closed.size,
     unpinned: unpinned.keys(),
@@ -113,6 +130,9 @@ fn names_for(lines: [Line], at: Size) -> [Cell]? {
 fn close_up(cells: [Cell], cursor: Size) -> (List<Cell>, Size) {
   claim contents(result.0) == contents(cells) and is_neat(result.0)
   claim if is_neat(cells) { result.0 == cells }
+  claim if every cell in cells { cell is not :line_end } {
+    every cell in result.0 { cell is not :line_end }
+  }
 
   var closed = List<Cell>(), new_cursor: Size? = none, at: Size = 0
   while at < cells.size {
@@ -189,4 +209,51 @@ proof fn contents_add_up(first: [Cell], second: [Cell]) {
   claim contents(first + second) == contents(first) + contents(second)
 
   if second.size > 0 { contents_add_up(first, second[..second.size - 1]) }
+}
+
+spec fn joined(lines: [[Cell]]) -> [Cell] {
+  last = lines.last() else return []
+  if lines.size == 1 { last } else { joined(lines[..lines.size - 1]) + [Cell.line_end] + last }
+}
+
+proof fn add_line(cells: [Cell], line: [Cell]) {
+  claim contents(cells + [Cell.line_end] + line)
+    == contents(cells) + [Content.line_end] + contents(line)
+  claim lines_in(cells + [Cell.line_end] + line) == lines_in(cells) + lines_in(line)
+
+  contents_add_up(cells + [Cell.line_end], line)
+  lines_add_up(cells, line)
+}
+
+proof fn lines_add_up(first: [Cell], second: [Cell]) {
+  claim lines_in(first + [Cell.line_end] + second) == lines_in(first) + lines_in(second)
+
+  spec whole = first + [Cell.line_end] + second
+  if first.find_where(cell => cell is :line_end) is some(end) {
+    prove whole.find_where(cell => cell is :line_end) == end
+    prove whole[end + 1..] == first[end + 1..] + [Cell.line_end] + second
+    lines_add_up(first[end + 1..], second)
+  } else {
+    prove whole.find_where(cell => cell is :line_end) == first.size
+    prove whole[first.size + 1..] == second
+  }
+}
+
+proof fn one_line(cells: [Cell]) {
+  require every cell in cells { cell is not :line_end }
+  claim lines_in(cells) == [cells]
+}
+
+proof fn lines_rejoin(cells: [Cell]) {
+  decreases cells.size
+  claim joined(lines_in(cells)) == cells
+
+  if cells.find_last_where(cell => cell is :line_end) is some(end) {
+    prove cells == cells[..end] + [Cell.line_end] + cells[end + 1..]
+    lines_add_up(cells[..end], cells[end + 1..])
+    one_line(cells[end + 1..])
+    lines_rejoin(cells[..end])
+  } else {
+    one_line(cells)
+  }
 }
