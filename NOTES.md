@@ -10,7 +10,7 @@
 3. Two chords never run into each other, and making room for them loses none of my words.
 4. Changing key moves every root and bass note by the same number of semitones, and the sharps or flats suit the new key.
 5. No capo position leaves more chords that I know than the one suggested, and using a capo doesn't change how the song sounds.
-6. The song that I open tomorrow is the one that I left today.
+6. The song that I open tomorrow is the one that I left today. Opening and saving it loses none of its words or chords.
 7. A verse that I copy or cut, and paste later, is in tune with the rest of my song, whatever I did to the key or the capo in between.
 8. Two spellings of one chord get the same capo advice, and are shifted to the same root. Chords with different notes, bass notes aside, never count as one.
 9. Ctrl-R puts each chord over the letter that it stood above, loses no chord or sung word, and moves no chord that I'd pinned.
@@ -74,4 +74,4 @@
 - When two editors change the list of known chords, the later list wins.
 - If another program has changed the file, it isn't overwritten until Ctrl-S is pressed under the warning, with no prompt or dialog open. A song that can't be saved at the end is printed on the terminal, and the exit code is 1.
 - Only the directives title, key and capo are read, and only until a line has a chord or repeats one of the three. Other directives, and brackets that don't hold a chord, are kept as words, so transposing leaves them as they are. A file that isn't UTF-8 is refused.
-- In the file, a backslash makes a [, { or \ after it a plain letter. Saving writes one only where it's needed, so another program's `\\` or `\[` may lose a backslash.
+- In the file, a backslash makes a [, { or \ after it a plain letter. Saving writes one only where it's needed, as before a `[]` whose `[` has a chord, so another program's `\\` or `\[` may lose a backslash.

@@ -34,7 +34,10 @@ If you erase a chord's letter, the chord waits over a `_`, and the next word tha
 
 The song's file is text in the style of ChordPro, as in `A[G]mazing [G7]grace`. You can also paste such text into the editor. `[]` straight after a chord, as in `[D][] two`, makes that chord wait. Anywhere else it's words.
 
-Lines are laid out from the left, so right-to-left lyrics aren't supported.
+It has limits:
+- Lines are laid out from the left, so right-to-left lyrics aren't supported.
+- Closing the terminal under a `Not saved` warning loses your changes.
+- A list of known chords that can't be read stops the editor from opening.
 
 ## Sheets with chords above the words
 When you open or paste such a sheet, its chord lines are only words. Ctrl-R pins each chord to the letter or space under the start of its name, and one Ctrl-Z undoes that. Chords past the end of the words wait there.
@@ -50,6 +53,9 @@ It has limits:
 - A lyric line that's only chord names, such as `A`, is taken for chords.
 - A tab is one space, so chords that were lined up with tabs will be over other letters.
 - A printed sheet's hyphens and wrapping stay in the words.
+- Tablature with only single dashes may be read as chords, and so is `Strum: D D D D`.
+- Chords that are joined to bars or dashes, as in `|G |C` and `G-C-D`, aren't read, and a shift doesn't name them.
+- Other wordings, such as `Capo on 3rd fret`, aren't detail lines, and a bare `Verse 1` isn't a label.
 
 ## Extra spaces
 Such sheets are often indented, and padded to make room for their chords. The editor makes its own room, so Ctrl-N closes that up and says how many spaces it removed. One Ctrl-Z undoes it.
@@ -81,6 +87,8 @@ For the capo advice, these also hold within any name, alone or together:
 - `6/9` is `6add9`, and `maj6` is `6`.
 - `+` or `aug` straight after the root is `#5`.
 - The order of sharpened and flattened notes makes no difference, so `B+7b9` is `B7(b9,#5)`.
+
+The advice has a limit: it may take other spellings, such as A7(9) and A9, for different chords.
 
 No list can be complete. Anything else in square brackets is kept as words, and so is a `{key: …}` line further down, since a song has one key. **A shift or a capo leaves those as they are.** When it moves the chords, the editor says `Not shifted:` and then each different one of these, as far as they fit on the line:
 - Each chord line, doubtful line and detail line among the words, in quotes.
@@ -116,7 +124,7 @@ These rules are proved of the editor's commands, whenever they finish. That each
 - **Transposing** moves every root and bass note by the same number of semitones. It changes neither the words, the title nor the rest of a chord's name, such as m7. The song's key moves as far, whether you set it or it's guessed, and the heading names that key. With a capo, the key that's heard has its usual name, such as Bb and not A#.
 - **Spelling.** After a shift or a change of capo, the chords are spelled for the key that the song then has. A note of its scale is never a sharp in a flat key, or a flat in any other. Outside the scale, a root on a black key is spelled by its place in the key, and such a bass note by its interval above the root.
 - **The capo.** Moving it doesn't change the pitch at which any chord sounds. The advice counts each of the song's different chords once, and no fret leaves more that you know than the one suggested.
-  - Which names mean the same chord is only tested, and the editor misses some, such as A7(9) and A9. So it may miss the best fret unless your list spells a chord as the song does.
+  - Which names mean the same chord is only tested, and the editor misses some. So it may miss the best fret unless your list spells a chord as the song does.
 - **Files.** Opening a song writes nothing, and a song only counts as saved once its file has been written. That what's written is the whole song is only tested.
 
 ## What's only tested
@@ -125,9 +133,9 @@ These rules are proved of the editor's commands, whenever they finish. That each
 - That a pasted verse is still in tune after undo, redo and other edits. Generated sessions check that a song stays in one key through them all.
 - Splitting text into letters, and measuring letters and chords.
 - Choosing where to wrap and where to end a page, and turning rows into the text of the sheet and the screen. Generated songs are read back from both as a singer would read them, with wide letters, waiting chords, page breaks and scrolling. So it's only tested that words and verses stay whole.
-- Reading and writing the names of chords and keys, telling a chord's triad and fifth from its name, whether the guessed key is the one that a musician would name, and which spellings count as one chord, for the capo and for spelling.
-- For Ctrl-R: telling the kinds of line apart, finding a chord line's names and columns and what's left of it, which lines stand alone, joining the lines again, and reading the heading. Generated sheets are compared with a slow model, and generated songs are printed and read back with Ctrl-R. Its notices and the hint about it are tested by examples.
+- Reading and writing the names of chords and keys, telling a chord's triad and fifth from its name, whether the guessed key is the one that a musician would name, and which spellings count as one chord, for the capo and for spelling. Chords are built up from their notes, to check that the spellings of each count as one, and that different notes never do.
+- For Ctrl-R: telling the kinds of line apart, finding a chord line's names and columns and what's left of it, which lines stand alone, joining the lines again, and reading the heading. Generated sheets are compared with a slow model, generated songs are printed and read back with Ctrl-R, and generated fingerings and tablature have to stay as they are. Its notices and the hint about it are tested by examples.
 - For Ctrl-N: that Ctrl-R then puts each chord where it would have, which letters are spaces, which kind of space is left, where the cursor goes, that one Ctrl-Z undoes it, and its notice. Generated lyrics and sheets are compared with slow models.
 - What the `Not shifted:` notice names, and when it's shown.
-- That a saved song reads back the same, which lines of a file are its heading, and that another program's lines are kept.
+- That a saved song reads back the same, which lines of a file are its heading, and that opening, pasting and saving lose no word or chord, or another program's lines.
 - When a song is saved, including on a failing disk and with two editors on one file, when Ctrl-S may overwrite another's change, and the name of the sheet's file.
