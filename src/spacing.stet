@@ -203,14 +203,6 @@ proof fn spaces_add_their_chords(before: [Cell], run: [Cell]) {
   if run.size > 0 { spaces_add_their_chords(before, run[..run.size - 1]) }
 }
 
-// A lyric can be read in two parts, unless that splits a word.
-proof fn contents_add_up(first: [Cell], second: [Cell]) {
-  require not (has_word_at(first, first.size - 1) and has_word_at(second, 0))
-  claim contents(first + second) == contents(first) + contents(second)
-
-  if second.size > 0 { contents_add_up(first, second[..second.size - 1]) }
-}
-
 spec fn joined(lines: [[Cell]]) -> [Cell] {
   last = lines.last() else return []
   if lines.size == 1 { last } else { joined(lines[..lines.size - 1]) + [Cell.line_end] + last }
@@ -221,21 +213,14 @@ proof fn add_line(cells: [Cell], line: [Cell]) {
     == contents(cells) + [Content.line_end] + contents(line)
   claim lines_in(cells + [Cell.line_end] + line) == lines_in(cells) + lines_in(line)
 
-  contents_add_up(cells + [Cell.line_end], line)
   lines_add_up(cells, line)
 }
 
 proof fn lines_add_up(first: [Cell], second: [Cell]) {
   claim lines_in(first + [Cell.line_end] + second) == lines_in(first) + lines_in(second)
 
-  spec whole = first + [Cell.line_end] + second
   if first.find_where(cell => cell is :line_end) is some(end) {
-    prove whole.find_where(cell => cell is :line_end) == end
-    prove whole[end + 1..] == first[end + 1..] + [Cell.line_end] + second
     lines_add_up(first[end + 1..], second)
-  } else {
-    prove whole.find_where(cell => cell is :line_end) == first.size
-    prove whole[first.size + 1..] == second
   }
 }
 
@@ -249,11 +234,8 @@ proof fn lines_rejoin(cells: [Cell]) {
   claim joined(lines_in(cells)) == cells
 
   if cells.find_last_where(cell => cell is :line_end) is some(end) {
-    prove cells == cells[..end] + [Cell.line_end] + cells[end + 1..]
     lines_add_up(cells[..end], cells[end + 1..])
     one_line(cells[end + 1..])
     lines_rejoin(cells[..end])
-  } else {
-    one_line(cells)
   }
 }
