@@ -134,7 +134,7 @@ These rules are proved of the editor's commands, whenever they finish. That each
 - Splitting text into letters, and measuring letters and chords.
 - Choosing where to wrap and where to end a page, and turning rows into the text of the sheet and the screen. Generated songs are read back from both as a singer would read them, with wide letters, waiting chords, page breaks and scrolling. So it's only tested that words and verses stay whole.
 - Reading and writing the names of chords and keys, telling a chord's triad and fifth from its name, whether the guessed key is the one that a musician would name, and which spellings count as one chord, for the capo and for spelling. Chords are built up from their notes, to check that the spellings of each count as one, and that different notes never do.
-- For Ctrl-R: telling the kinds of line apart, finding a chord line's names and columns and what's left of it, which lines stand alone, joining the lines again, and reading the heading. Generated sheets are compared with a slow model, generated songs are printed and read back with Ctrl-R, and generated fingerings and tablature have to stay as they are. Its notices and the hint about it are tested by examples.
+- For Ctrl-R: telling the kinds of line apart, finding a chord line's names and columns and what's left of it, which lines are chosen and which stand alone, joining the lines again, and reading the heading. Generated sheets are compared with a slow model, generated songs are printed and read back with Ctrl-R, and generated fingerings and tablature have to stay as they are. Its notices and the hint about it are tested by examples.
 - For Ctrl-N: that Ctrl-R then puts each chord where it would have, which letters are spaces, which kind of space is left, where the cursor goes, that one Ctrl-Z undoes it, and its notice. Generated lyrics and sheets are compared with slow models.
 - What the `Not shifted:` notice names, and when it's shown.
 - That a saved song reads back the same, which lines of a file are its heading, and that opening, pasting and saving lose no word or chord, or another program's lines.

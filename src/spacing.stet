@@ -55,6 +55,7 @@ spec fn is_neat(cells: [Cell]) -> Bool {
   }
 }
 
+// `cells` has just as many lines, and each is what Ctrl-N should make of it.
 pub spec fn are_closed_up(lines: [Line], cells: [Cell]) -> Bool {
   after = lines_in(cells)
   after.size == lines.size and every at in 0..lines.size { is_closed_up(lines, at, after[at]) }
@@ -78,6 +79,8 @@ pub fn close_up_lines(cells: [Cell], from: Size, to: Size, cursor: Size) -> (Lis
 
   lines = lines_of(cells, from, to)
   var closed = List<Cell>(), unpinned = Set<Text>(), start: Size = 0, new_cursor: Size = 0
+
+  // The lines that have been dealt with, as they were.
   spec var done: [Cell] = []
   for at, line in lines {
     invariant done == joined(lines_in(cells)[..at])
@@ -208,6 +211,7 @@ spec fn joined(lines: [[Cell]]) -> [Cell] {
   if lines.size == 1 { last } else { joined(lines[..lines.size - 1]) + [Cell.line_end] + last }
 }
 
+// A line break ends any word, so a lyric can be read a line at a time.
 proof fn add_line(cells: [Cell], line: [Cell]) {
   claim contents(cells + [Cell.line_end] + line)
     == contents(cells) + [Content.line_end] + contents(line)
