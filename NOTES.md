@@ -1,9 +1,5 @@
 # Notes
 
-## Open questions
-- Should CΔ#5 still count as Cmaj#5, and C7+(9) as C7#9? The ticket on spellings keeps every old match, but never lets different notes count as one. I took the second rule to be the stronger: a Δ with no number has a seventh anywhere in a name, and a + before a bracket is #5.
-- Is C(9) a ninth chord, or Cadd9? Songbooks differ. Brackets make no other difference to the capo advice, so it counts as C9.
-
 ## Rules that must always hold
 1. My chord stays over its letter, whatever I edit elsewhere.
 2. Wrapping never parts a chord from its letter, on the screen or on paper.

@@ -88,7 +88,12 @@ For the capo advice, these also hold within any name, alone or together:
 - `+` or `aug` straight after the root is `#5`.
 - The order of sharpened and flattened notes makes no difference, so `B+7b9` is `B7(b9,#5)`.
 
-The advice has a limit: it may take other spellings, such as A7(9) and A9, for different chords.
+A Δ with no number has a seventh, so CΔ#5 is Cmaj7#5. A + before a bracket sharpens the fifth, as in C7+(9).
+
+The advice has limits:
+- It may take other spellings, such as A7(9) and A9, for different chords.
+- C(9) counts as C9, though some songbooks mean Cadd9.
+- Since `maj6` is `6` within any name, C7M(6) counts as C7(6), and CΔ6 as C6.
 
 No list can be complete. Anything else in square brackets is kept as words, and so is a `{key: …}` line further down, since a song has one key. **A shift or a capo leaves those as they are.** When it moves the chords, the editor says `Not shifted:` and then each different one of these, as far as they fit on the line:
 - Each chord line, doubtful line and detail line among the words, in quotes.
