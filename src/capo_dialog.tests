@@ -52,6 +52,12 @@ test "with a capo on, the list of keys names the key that's heard" {
   expect user.sees("C    up 2   A D F#m E")
 }
 
+test "a song with no chords gets no advice, even if it has a capo" {
+  var user = Typist.opening("\{capo: 2}\n\none two")
+  user.press(ctrl('o'))
+  expect user.sees("\n There are no chords to fit a capo to yet. Ctrl-K adds one.\n")
+}
+
 // The row that's marked as best, for a song of this chord and E, if she knows that one, D and E.
 fn advice(played: Str, known: Str) -> Text {
   var user = Typist.opening("[{played}]one [E]two")
@@ -86,4 +92,19 @@ test "she doesn't know a chord that has other notes, however alike their names a
   )
 
   expect advice(played, known) == "none 1 of 2 best"
+}
+
+test "a number in brackets isn't an added note, and maj6 is 6 within any name" {
+  (played, known, fret) = each(
+    ("B(9)", "A9", 2),
+    ("B7M(6)", "A7(6)", 2),
+    ("BΔ6", "A6", 2),
+    ("B(9)", "Aadd9", 0),
+    ("B7M", "Amaj7", 0),
+  )
+
+  var user = Typist.opening("[{played}]one [E]two")
+  user.app.known_chords = "{known} D E"
+  user.press("{ctrl('o')}\r")
+  expect user.app.mode is :writing and user.app.editor.song.capo == fret
 }

@@ -89,3 +89,14 @@ test "any string of tablature that has two dashes in a row stays as it is" (
 fn beats_text(beats: [Beat]) -> Text {
   beats.map(((fret, dashes)) => "{fret.map(n => "{n}") else ""}{"-".repeat(dashes)}").join("")
 }
+
+// These are the limits that README.md gives.
+test "joined chords and other wordings aren't read, a strum is, and a bare Verse 1 is words" {
+  unread = "Capo on 3rd fret\n|G |C\nG-C-D"
+  var user = Typist.opening("{unread}\nStrum: D D D D\nG   C\nVerse 1")
+  user.press(ctrl('r'))
+  expect user.app.notice == "Pinned 6 chords."
+  expect user.file() == "{unread}\nStrum:[D][D][D][D]\n[G]Vers[C]e 1"
+  user.press(shift_by(2))
+  expect user.app.notice == "" and user.file() == "{unread}\nStrum:[E][E][E][E]\n[A]Vers[D]e 1"
+}

@@ -2,6 +2,7 @@ import unicode
 import ./capo { Fret }
 import ./notation { Piece, cells_from, cells_from_pieces }
 import ./reader { is_chord_line }
+import ./song_file
 
 fn song_of(notation: Str) -> Song { Song { cells: cells_from(notation) } }
 
@@ -25,6 +26,10 @@ test "a sheet has the title, the key and the capo, and then the chords above the
 
 test "a song with no title and no chords is just its words" {
   expect text(song_of("one\n\ntwo"), 72) == "one\n\ntwo\n" and text(song_of(""), 72) == ""
+}
+
+test "a song with a capo and no chords is headed by just the capo" {
+  expect text(song_file.read("\{capo: 2}\n\none two"), 72) == "Capo 2\n\none two\n"
 }
 
 test "spaces that wrap don't make an empty line" {

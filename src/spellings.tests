@@ -42,6 +42,14 @@ test "they count as what they mean for the key, and an m before add, alt or aug 
   }
 }
 
+test "an m in brackets is minor, for the key and for the root that a shift gives" {
+  expect sheet.lines(song_file.read("[C(m)]la"), 72)[0] == "Key of Cm"
+  (before, after) = each(("[C(m)]la", "[C#(m)]la"), ("[C]la", "[Db]la"))
+  var user = Typist.opening(before)
+  user.press(shift_by(1))
+  expect user.file() == after
+}
+
 test "they're taken at the prompt and in pasted text" {
   name = each("Ami AMin Cma7 CMA7 CMAJ7 F△ F∆ Bo7 Bº BØ G7omit3 C7/9".words().list())
   var user = Typist("a")

@@ -55,6 +55,12 @@ test "each key that moves the cursor leads where it should" {
   }
 }
 
+test "Ctrl-H is Backspace, and Ctrl-J is Enter" {
+  var user = Typist.opening("[G]one two")
+  user.press("{right.repeat(4)}{ctrl('h')}{ctrl('j')}")
+  expect user.file() == "[G]one\ntwo"
+}
+
 test "a waiting chord is shown over a blank, and explained" {
   var user = Typist("a [G]b c")
   user.press("\t{right}\x7f")
@@ -117,6 +123,12 @@ test "Ctrl-Z undoes, and Ctrl-Y redoes" {
   expect user.lyric() == "la"
 }
 
+test "Ctrl-Y says so if there's nothing to redo" {
+  var user = Typist.opening("\{capo: 2}\n\none two")
+  user.press(ctrl('y'))
+  expect user.sees("\n There's nothing to redo.\n")
+}
+
 test "Shift selects, and the selection is shown, cut and pasted" {
   var user = Typist("[G]la di")
   user.press(shift_right.repeat(2))
@@ -128,12 +140,20 @@ test "Shift selects, and the selection is shown, cut and pasted" {
 // Columns and lines count from 1 here, as a terminal's do.
 fn click(column: Int, line: Int) -> Text { "\x1b[<0;{column};{line}M" }
 
+fn shift_click(column: Int, line: Int) -> Text { "\x1b[<4;{column};{line}M" }
+
 test "a click on a letter, or above it, puts the cursor there, and a drag selects" {
   var user = Typist("one\n[Cmaj7]a [G]bcd")
   user.press("{click(10, each(3, 4))}{ctrl('k')}D\r")
   expect user.lyric() == "one\n[Cmaj7]a [G]b[D]cd"
   user.press("{click(4, 2)}\x1b[<32;1;20M\x7f")
   expect user.lyric() == "o"
+}
+
+test "a click with Shift selects from the cursor" {
+  var user = Typist.opening("one [G]two six")
+  user.press("{right.repeat(4)}{shift_click(10, 3)}{ctrl('x')}{home}{ctrl('v')}")
+  expect user.file() == "[G]twoone  six"
 }
 
 test "the wheel moves through the song" {
@@ -150,6 +170,16 @@ test "the main keys fit on one line, and the help has the rest" {
   expect user.sees("Ctrl-N")
   user.press(escape)
   expect user.app.mode is :writing
+}
+
+test "F1 shows the help too, and the Enter that closes it doesn't reach the words" {
+  var user = Typist.opening("\{capo: 2}\n\none two")
+  user.press("\x1bOP")
+  expect user.sees("Undo and redo")
+  user.press("\r")
+  expect not user.sees("Undo and redo")
+  user.press("x")
+  expect user.lyric() == "xone two"
 }
 
 test "Ctrl-Z backs out of a prompt or a dialog" {
