@@ -1,6 +1,7 @@
 // Keys: which one a song is in, and how notes are written in it.
-import ./chord { Chord, Triad }
+import ./chord { Chord }
 import ./note { Accidental, Note, Pitch, moved_by, spell }
+import ./quality { Triad }
 
 pub data Key { tonic: Note, is_minor: Bool = false }
 
