@@ -269,6 +269,11 @@ pub fn Editor.unpin(edit self) {
   @place_cursor(from)
 }
 
+// The cells that Ctrl-R and Ctrl-N work on.
+fn Editor.selection_or_all(self) -> (Size, Size) {
+  if @has_selection() { @selection() } else { (0, @song.cells.size) }
+}
+
 // Pins the chord lines that hold a selected letter, or else all of them.
 pub fn Editor.pin_chord_lines(edit self) -> Report {
   // A detail line never changes a detail that she has set, or how her own chords sound.
@@ -285,7 +290,7 @@ pub fn Editor.pin_chord_lines(edit self) -> Report {
 
   @begin_edit()
   if not @has_selection() { heading.read(edit @song) }
-  (from, to) = if @has_selection() { @selection() } else { (0, @song.cells.size) }
+  (from, to) = @selection_or_all()
   (cells, report) = pinning.pin_lines(@song.cells, from, to)
   @song.cells = cells
   if report.cursor is some(at) { @place_cursor(at) }
@@ -304,7 +309,7 @@ pub fn Editor.close_up_spaces(edit self) -> spacing.Report {
   claim are_closed_up(lines_of(was, start, end), @song.cells)
   claim not @has_selection()
 
-  (from, to) = if @has_selection() { @selection() } else { (0, @song.cells.size) }
+  (from, to) = @selection_or_all()
   (cells, report) = spacing.close_up_lines(@song.cells, from, to, @cursor)
   @begin_edit()
   @song.cells = cells
