@@ -71,7 +71,7 @@ pub fn App.paste_text(edit self, text: Str) {
 }
 
 fn pinning_hint(cells: [Cell]) -> Text {
-  has_chord_line = cells.split_where(cell => cell is :line_end).any(line => is_chord_line(line))
+  has_chord_line = lyric.split_lines(cells).any(line => is_chord_line(line))
   if has_chord_line { "Ctrl-R pins chord lines to the words." } else { "" }
 }
 

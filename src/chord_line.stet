@@ -77,7 +77,7 @@ pub fn lines_of(cells: [Cell], from: Size, to: Size) -> List<Line> {
   }
 
   var lines = List<Line>(), start = 0
-  for line in cells.split_where(cell => cell is :line_end) {
+  for line in lyric.split_lines(cells) {
     is_chosen = max(from, start) < min(to, start + line.size)
     lines.push(Line { cells: line, kind: kind_of(line), is_chosen })
     start += line.size + 1

@@ -34,7 +34,7 @@ pub fn read(edit song: Song) {
 
 // There are none if there's no chord line.
 fn lines_above_chords(cells: [Cell]) -> List<List<Cell>> {
-  lines = cells.split_where(cell => cell is :line_end)
+  lines = lyric.split_lines(cells)
   first = lines.find_where(line => is_chord_line(line)) else return []
   lines[..first].map(line => copy line)
 }

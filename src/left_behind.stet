@@ -8,7 +8,7 @@ import ./lyric { Cell }
 // Names each different one, in the song's order. It's empty if there are none.
 pub fn notice(cells: [Cell]) -> Text {
   var found = Set<Text>()
-  for line in cells.split_where(cell => cell is :line_end) {
+  for line in lyric.split_lines(cells) {
     words = lyric.text_of(line)
     if chord_line.kind_of(line) is :chords(_) | :doubtful(_) or Details.parse(words) is not none {
       found.add(chord_line.quoted(line))

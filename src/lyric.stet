@@ -72,7 +72,40 @@ pub fn text_of(cells: [Cell]) -> Text {
   words
 }
 
+// There's always at least one line, and none of them has its `line_end`.
+pub fn split_lines(cells: [Cell]) -> List<[Cell]> { cells.split_where(cell => cell is :line_end) }
+
+// What claims mean by a lyric's lines. It's kept apart from `split_lines`, so that it checks that.
 pub spec fn lines_in(cells: [Cell]) -> [[Cell]] { cells.split_where(cell => cell is :line_end) }
+
+pub spec fn joined(lines: [[Cell]]) -> [Cell] {
+  last = lines.last() else return []
+  if lines.size == 1 { last } else { joined(lines[..lines.size - 1]) + [Cell.line_end] + last }
+}
+
+pub proof fn lines_add_up(first: [Cell], second: [Cell]) {
+  claim lines_in(first + [Cell.line_end] + second) == lines_in(first) + lines_in(second)
+
+  if first.find_where(cell => cell is :line_end) is some(end) {
+    lines_add_up(first[end + 1..], second)
+  }
+}
+
+pub proof fn one_line(cells: [Cell]) {
+  require every cell in cells { cell is not :line_end }
+  claim lines_in(cells) == [cells]
+}
+
+pub proof fn lines_rejoin(cells: [Cell]) {
+  decreases cells.size
+  claim joined(lines_in(cells)) == cells
+
+  if cells.find_last_where(cell => cell is :line_end) is some(end) {
+    lines_add_up(cells[..end], cells[end + 1..])
+    one_line(cells[end + 1..])
+    lines_rejoin(cells[..end])
+  }
+}
 
 // Where the line that holds the position `at` starts.
 pub fn line_start(cells: [Cell], at: Size) -> Size {

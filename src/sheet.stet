@@ -55,7 +55,7 @@ pub fn lines(song: Song, width: Width) -> List<Text> {
 
 fn blocks_of(cells: [Cell], width: Width) -> List<Block> {
   var blocks = List<Block>()
-  for line in cells.split_where(cell => cell is :line_end) {
+  for line in lyric.split_lines(cells) {
     // A row of just spaces is left out, or it would look like the end of a verse.
     printed = layout.rows_of(line, width)
       .map(row => Block.of(row, line))

@@ -120,7 +120,7 @@ pub fn write(source: Song) -> Text {
   if not text.is_empty() { text.add("\n") }
 
   var is_in_heading = true
-  for cells in source.cells.split_where(cell => cell is :line_end) {
+  for cells in lyric.split_lines(source.cells) {
     line = write_line(cells)
     is_in_heading = is_in_heading and not ends_heading(line, source)
     if is_in_heading and directive_in(line) is not none { text.add("\\") }

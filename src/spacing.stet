@@ -1,7 +1,7 @@
 // Closes up the extra spaces in a lyric.
 import ./chord { Chord }
 import ./chord_line { Line, lines_of, needs_columns }
-import ./lyric { Cell, is_gap, lines_in, skip }
+import ./lyric { Cell, is_gap, joined, lines_add_up, lines_in, lines_rejoin, one_line, skip }
 
 pub data Report {
   // How many spaces went.
@@ -206,11 +206,6 @@ proof fn spaces_add_their_chords(before: [Cell], run: [Cell]) {
   if run.size > 0 { spaces_add_their_chords(before, run[..run.size - 1]) }
 }
 
-spec fn joined(lines: [[Cell]]) -> [Cell] {
-  last = lines.last() else return []
-  if lines.size == 1 { last } else { joined(lines[..lines.size - 1]) + [Cell.line_end] + last }
-}
-
 // A line break ends any word, so a lyric can be read a line at a time.
 proof fn add_line(cells: [Cell], line: [Cell]) {
   claim contents(cells + [Cell.line_end] + line)
@@ -218,28 +213,4 @@ proof fn add_line(cells: [Cell], line: [Cell]) {
   claim lines_in(cells + [Cell.line_end] + line) == lines_in(cells) + lines_in(line)
 
   lines_add_up(cells, line)
-}
-
-proof fn lines_add_up(first: [Cell], second: [Cell]) {
-  claim lines_in(first + [Cell.line_end] + second) == lines_in(first) + lines_in(second)
-
-  if first.find_where(cell => cell is :line_end) is some(end) {
-    lines_add_up(first[end + 1..], second)
-  }
-}
-
-proof fn one_line(cells: [Cell]) {
-  require every cell in cells { cell is not :line_end }
-  claim lines_in(cells) == [cells]
-}
-
-proof fn lines_rejoin(cells: [Cell]) {
-  decreases cells.size
-  claim joined(lines_in(cells)) == cells
-
-  if cells.find_last_where(cell => cell is :line_end) is some(end) {
-    lines_add_up(cells[..end], cells[end + 1..])
-    one_line(cells[end + 1..])
-    lines_rejoin(cells[..end])
-  }
 }
