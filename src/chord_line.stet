@@ -2,7 +2,7 @@
 import unicode
 import ./chord { Chord }
 import ./layout { letter_width }
-import ./lyric { Cell, is_gap, lines_in, skip, text_of }
+import ./lyric { Cell, lines_in, skip, text_of }
 
 // A chord, and the column that its name starts in.
 pub data Placed { chord: Chord, column: Size }
@@ -28,13 +28,13 @@ pub fn kind_of(line: [Cell]) -> Kind {
 
   if line.any(cell => cell.chord() is not none) { return :already_pinned }
   label = line[..label_size(line)]
-  runs = line[label.size..].chunks_by(cell => is_gap(cell))
-  if runs.all(run => is_gap(run[0])) { return :wordless }
+  runs = line[label.size..].chunks_by(cell => cell.is_any_space())
+  if runs.all(run => run[0].is_any_space()) { return :wordless }
   if unicode.trim(text_of(label)).lower_ascii() is "tuning:" | "key:" { return :words }
 
   var names = 0, others = 0, has_dashes = false
   for run in runs {
-    if is_gap(run[0]) { continue }
+    if run[0].is_any_space() { continue }
     item = text_of(run)
     if Chord.parse_capitalized(item) is not none {
       names += 1
@@ -66,8 +66,9 @@ pub type Line { pub readonly cells: [Cell], pub readonly kind: Kind, pub readonl
 
 spec fn start_of(lines: [[Cell]], at: Int) -> Int { lines[..at].sum(line => line.size + 1) }
 
-// A line is chosen if it has any of the cells from `from` up to `to`.
-pub fn lines_of(cells: [Cell], from: Size, to: Size) -> List<Line> {
+// Returns each line with its kind. A line is chosen if it has any of the cells from `from` up to
+// `to`.
+pub fn classify_lines(cells: [Cell], from: Size, to: Size) -> List<Line> {
   claim result.size == lines_in(cells).size
   claim every at in 0..result.size {
     start = start_of(lines_in(cells), at)
@@ -111,7 +112,7 @@ fn take_apart(label: [Cell], runs: [[Cell]]) -> ChordLine {
     column += width
   }
 
-  while rest.last() is some(last) and is_gap(last) { _ = rest.pop() }
+  while rest.last() is some(last) and last.is_any_space() { _ = rest.pop() }
   ChordLine { chords, rest, has_label: not label.is_empty() }
 }
 
@@ -146,7 +147,7 @@ fn is_number(text: Str) -> Bool {
 
 // How many cells the label takes, with any spaces before it. It's 0 if there's none.
 fn label_size(line: [Cell]) -> Size {
-  start = skip(line, 0, cell => is_gap(cell))
+  start = skip(line, 0, cell => cell.is_any_space())
   max(bracketed_label_end(line, start) else 0, colon_label_end(line, start) else 0)
 }
 
@@ -156,8 +157,8 @@ fn bracketed_label_end(line: [Cell], start: Size) -> Size? {
 }
 
 fn colon_label_end(line: [Cell], start: Size) -> Size? {
-  word_end = skip(line, start, cell => not is_gap(cell) and cell is not :letter(":", _))
-  number_start = skip(line, word_end, cell => is_gap(cell))
+  word_end = skip(line, start, cell => not cell.is_any_space() and cell is not :letter(":", _))
+  number_start = skip(line, word_end, cell => cell.is_any_space())
   number_end = skip(line, number_start, cell => cell is :letter(text, _) and is_number(text))
   colon = if number_end > number_start { number_end } else { word_end }
   if line.get(colon) is not some(:letter(":", _)) { return none }

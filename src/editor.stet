@@ -2,7 +2,7 @@
 import unicode
 import ./capo { Fret }
 import ./chord { Chord }
-import ./chord_line { lines_of }
+import ./chord_line { classify_lines }
 import ./heading
 import ./history { Direction, History, Standing }
 import ./key { Key }
@@ -306,7 +306,7 @@ pub fn Editor.close_up_spaces(edit self) -> spacing.Report {
 
   spec start = if old @has_selection() { old @selection().0 } else { 0 }
   spec end = if old @has_selection() { old @selection().1 } else { was.size }
-  claim are_closed_up(lines_of(was, start, end), @song.cells)
+  claim are_closed_up(classify_lines(was, start, end), @song.cells)
   claim not @has_selection()
 
   (from, to) = @selection_or_all()

@@ -32,7 +32,7 @@ fn chord_width(cell: Cell) -> Size {
 // How many columns a cell prints on. A space prints nothing, so one column of it may hang over the
 // margin.
 fn ink_width(cell: Cell) -> Size {
-  max(chord_width(cell), letter_width(cell) - if cell.is_space() { 1 } else { 0 })
+  max(chord_width(cell), letter_width(cell) - if cell.is_breaking_space() { 1 } else { 0 })
 }
 
 // Letters don't overlap, chords have a space between them, and nothing crosses the margin unless
@@ -107,9 +107,9 @@ fn fill_row(cells: [Cell], indent: Size, width: Int) -> List<Size> {
     if cell is :line_end { break }
     if at == 0 {
       if indent + ink_width(cell) <= width { letter_from = indent }
-    } else if cell.is_space() {
+    } else if cell.is_breaking_space() {
       last_break = at
-    } else if cells[at - 1].is_space() {
+    } else if cells[at - 1].is_breaking_space() {
       // Moving a whole word along reads better than splitting it at its chord.
       last_break = at
       if chord_offset(cells[at..], width) is some(offset) {
@@ -136,7 +136,7 @@ fn fill_row(cells: [Cell], indent: Size, width: Int) -> List<Size> {
 fn chord_offset(cells: [Cell], width: Int) -> Int? {
   var offset = 0
   for cell in cells {
-    if cell is :line_end or cell.is_space() or offset > width { break }
+    if cell is :line_end or cell.is_breaking_space() or offset > width { break }
     if cell.chord() is not none { return offset }
     offset += letter_width(cell)
   }

@@ -3,7 +3,7 @@ import unicode
 import ./chord { Chord }
 import ./chord_line
 import ./detail_line { Details }
-import ./lyric { Cell }
+import ./lyric { Cell, is_any_space }
 
 // Names each different one, in the song's order. It's empty if there are none.
 pub fn notice(cells: [Cell]) -> Text {
@@ -28,12 +28,12 @@ pub fn notice(cells: [Cell]) -> Text {
 // It starts with a note, which may be the German H, and not with a word such as Chorus.
 fn may_be_chord(inside: Str) -> Bool {
   characters = unicode.graphemes(inside).list()
-  start = characters.find_where(each => each != "(" and not is_space(each)) else return false
+  start = characters.find_where(each => each != "(" and not is_any_space(each)) else return false
   name = characters[start..]
   letters =
     name.find_where(each => not each.chars.any(char => unicode.is_letter(char))) else name.size
   is_word =
-    letters >= 3 and (letters == name.size or name[letters] == ":" or is_space(name[letters]))
+    letters >= 3 and (letters == name.size or name[letters] == ":" or is_any_space(name[letters]))
   name[0].bytes is ['A'..='H'] and not is_word
 }
 
@@ -44,5 +44,3 @@ fn is_nearly_chord(inside: Str) -> Bool {
 }
 
 fn is_chord(name: Str) -> Bool { Chord.parse_capitalized(name) is not none }
-
-fn is_space(character: Str) -> Bool { unicode.trim(character).is_empty() }

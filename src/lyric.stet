@@ -18,7 +18,8 @@ pub fn Cell.chord(self) -> Chord? {
   }
 }
 
-pub fn Cell.is_space(self) -> Bool {
+// A space at which a line may wrap.
+pub fn Cell.is_breaking_space(self) -> Bool {
   self is :letter(text, _)
     and text.bytes.decode_char(0) is some((char, size))
     and size == text.size
@@ -30,8 +31,10 @@ pub fn ends_word(char: Char) -> Bool {
   char.is_space() and char is not '\u{a0}' | '\u{2007}' | '\u{202f}'
 }
 
+pub fn Cell.is_any_space(self) -> Bool { self is :letter(text, _) and is_any_space(text) }
+
 // Unlike wrapping, this counts a no-break space, with which web pages line their chords up.
-pub fn is_gap(cell: Cell) -> Bool { cell is :letter(text, _) and unicode.trim(text).is_empty() }
+pub fn is_any_space(letter: Str) -> Bool { unicode.trim(letter).is_empty() }
 
 // Pasted words may hold a letter that takes no column, such as a zero-width space or a lone accent.
 pub fn Cell.is_invisible(self) -> Bool {

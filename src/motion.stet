@@ -51,4 +51,4 @@ fn starts_word(cells: [Cell], at: Size) -> Bool {
   is_in_word(cells[at]) and (at == 0 or not is_in_word(cells[at - 1]))
 }
 
-fn is_in_word(cell: Cell) -> Bool { cell is not :line_end and not cell.is_space() }
+fn is_in_word(cell: Cell) -> Bool { cell is not :line_end and not cell.is_breaking_space() }

@@ -88,24 +88,25 @@ fn position_under(mouse: MouseEvent, app: App, width: Size) -> Size {
   rows = layout.rows_of(cells, width)
   for index in app.top_row..rows.size {
     row = rows[index]
-    lines += lines_of(row, cells)
+    lines += height_of(row, cells)
     if mouse.row < lines { return row.position_at(cells, mouse.column - margin) }
   }
 
   cells.size
 }
 
-fn lines_of(row: Row, cells: [Cell]) -> Size {
+// How many lines of the screen a row takes.
+fn height_of(row: Row, cells: [Cell]) -> Size {
   if row.has_chords(cells) { 2 } else { 1 }
 }
 
 // Scrolls as little as it takes to show the row `wanted`, with its chords. It goes by whole rows,
 // so that the edge of the screen doesn't part chords from their words.
 fn top_row_showing(wanted: Size, top_row: Size, rows: [Row], cells: [Cell], height: Size) -> Size {
-  var top = wanted, used = lines_of(rows[wanted], cells)
-  while top > top_row and used + lines_of(rows[top - 1], cells) <= height {
+  var top = wanted, used = height_of(rows[wanted], cells)
+  while top > top_row and used + height_of(rows[top - 1], cells) <= height {
     top -= 1
-    used += lines_of(rows[top], cells)
+    used += height_of(rows[top], cells)
   }
 
   top
@@ -120,7 +121,7 @@ fn draw(edit frame: Frame, edit app: App, width: Size) {
   var line = -1
   for index in app.top_row..rows.size {
     row = rows[index]
-    line += lines_of(row, cells)
+    line += height_of(row, cells)
     if line >= frame.rows { break }
     draw_row(edit frame, line, row, app)
     if index == cursor_row and app.mode is :writing {

@@ -1,5 +1,5 @@
 // Turns chord lines, which are only words, into chords that are pinned to letters.
-import ./chord_line { Line, Placed, lines_of, needs_columns }
+import ./chord_line { Line, Placed, classify_lines, needs_columns }
 import ./layout { letter_width }
 import ./lyric { Cell, chords_in, words_in }
 import ./chord { Chord }
@@ -25,7 +25,7 @@ pub fn Report.notice(self) -> Text {
 
 // Pins the chord lines that have any of the cells from `from` up to `to`.
 pub fn pin_lines(cells: [Cell], from: Size, to: Size) -> (List<Cell>, Report) {
-  lines = lines_of(cells, from, to)
+  lines = classify_lines(cells, from, to)
   var pinned = List<Cell>(), count: Size = 0, doubtful = Set<Text>()
   var first_doubtful: Size? = none, first_chord: Size? = none
   for at, line in lines {

@@ -25,7 +25,7 @@ fn Block.height(self) -> Size {
 }
 
 // The words under a line of chords alone are blank too, but they don't end a verse.
-fn Block.is_gap(self) -> Bool { @chords is none and @words.is_blank() }
+fn Block.is_blank_line(self) -> Bool { @chords is none and @words.is_blank() }
 
 pub fn text(song: Song, width: Width) -> Text {
   lines(song, width).map(line => "{line}\n").join("")
@@ -39,7 +39,7 @@ pub fn lines(song: Song, width: Width) -> List<Text> {
 
   if not blocks.is_empty() { blocks.push(Block {}) }
   blocks.append(blocks_of(song.cells, width))
-  while blocks.last() is some(last) and last.is_gap() { _ = blocks.pop() }
+  while blocks.last() is some(last) and last.is_blank_line() { _ = blocks.pop() }
 
   var printed = List<Text>()
   for number, page in pages_of(blocks) {
@@ -59,14 +59,14 @@ fn blocks_of(cells: [Cell], width: Width) -> List<Block> {
     // A row of just spaces is left out, or it would look like the end of a verse.
     printed = layout.rows_of(line, width)
       .map(row => Block.of(row, line))
-      .filter(block => not block.is_gap())
+      .filter(block => not block.is_blank_line())
     if printed.is_empty() { blocks.push(Block {}) } else { blocks.append(printed) }
   }
 
   blocks
 }
 
-spec fn lines_in(blocks: [Block]) -> Int {
+spec fn printed_height(blocks: [Block]) -> Int {
   blocks.sum(block => if block.chords is none { 1 } else { 2 })
 }
 
@@ -74,7 +74,7 @@ spec fn lines_in(blocks: [Block]) -> Int {
 fn pages_of(blocks: [Block]) -> List<[Block]> {
   claim result.flat_map(page => page) == blocks
   claim every number, page in result {
-    page.size > 0 and lines_in(page) + (if number > 0 { 1 } else { 0 }) <= 60
+    page.size > 0 and printed_height(page) + (if number > 0 { 1 } else { 0 }) <= 60
   }
 
   var pages = List<[Block]>(), start: Size = 0
@@ -87,22 +87,22 @@ fn pages_of(blocks: [Block]) -> List<[Block]> {
   pages
 }
 
-// Returns how many blocks go on a page. It ends between verses if there's a gap in its lower half,
-// and otherwise between rows.
+// Returns how many blocks go on a page. It ends between verses if there's a blank line in its
+// lower half, and otherwise between rows.
 fn fill_page(blocks: [Block], has_form_feed: Bool) -> Size {
   claim result <= blocks.size and (result > 0 or blocks.is_empty())
-  claim lines_in(blocks[..result]) + (if has_form_feed { 1 } else { 0 }) <= 60
+  claim printed_height(blocks[..result]) + (if has_form_feed { 1 } else { 0 }) <= 60
 
   spec feed = if has_form_feed { 1 } else { 0 }
   var used = if has_form_feed { 1 } else { 0 }, last_break: Size = 0
   for at, block in blocks {
-    invariant used == feed + lines_in(blocks[..at]) and used <= 60
+    invariant used == feed + printed_height(blocks[..at]) and used <= 60
 
     if used + block.height() > page_lines {
       return if last_break > 0 { last_break } else { at }
     }
 
-    if block.is_gap() and used >= page_lines / 2 { last_break = at + 1 }
+    if block.is_blank_line() and used >= page_lines / 2 { last_break = at + 1 }
     used += block.height()
   }
 

@@ -35,8 +35,8 @@ pub fn read(text: Str) -> Song {
     }
   }
 
-  has_gap = has_heading and lines.first() == ""
-  found.cells = read_cells(lines[if has_gap { 1 } else { 0 }..].join("\n"))
+  has_blank_line = has_heading and lines.first() == ""
+  found.cells = read_cells(lines[if has_blank_line { 1 } else { 0 }..].join("\n"))
   found
 }
 

@@ -1,7 +1,7 @@
 // Closes up the extra spaces in a lyric.
 import ./chord { Chord }
-import ./chord_line { Line, lines_of, needs_columns }
-import ./lyric { Cell, is_gap, joined, lines_add_up, lines_in, lines_rejoin, one_line, skip }
+import ./chord_line { Line, classify_lines, needs_columns }
+import ./lyric { Cell, joined, lines_add_up, lines_in, lines_rejoin, one_line, skip }
 
 pub data Report {
   // How many spaces went.
@@ -34,13 +34,13 @@ pub spec fn contents(cells: [Cell]) -> [Content] {
 
 spec fn content_of(cell: Cell, follows_word: Bool) -> [Content] {
   if cell is :line_end { return [:line_end] }
-  if not is_gap(cell) { return [:word_part(cell, not follows_word)] }
+  if not cell.is_any_space() { return [:word_part(cell, not follows_word)] }
   if cell.chord() is some(chord) { [:chord_on_space(chord)] } else { [] }
 }
 
 spec fn has_word_at(cells: [Cell], at: Int) -> Bool {
   0 <= at < cells.size and match cells[at] {
-    :letter(_, _) => not is_gap(cells[at])
+    :letter(_, _) => not cells[at].is_any_space()
     :waiting(_) => true
     :line_end => false
   }
@@ -49,7 +49,7 @@ spec fn has_word_at(cells: [Cell], at: Int) -> Bool {
 // Each space has a chord, or stands alone between two words.
 spec fn is_neat(cells: [Cell]) -> Bool {
   every at in 0..cells.size {
-    if is_gap(cells[at]) and cells[at].chord() is none {
+    if cells[at].is_any_space() and cells[at].chord() is none {
       has_word_at(cells, at - 1) and has_word_at(cells, at + 1)
     }
   }
@@ -75,9 +75,9 @@ spec fn is_closed_up(lines: [Line], at: Int, now: [Cell]) -> Bool {
 // their columns.
 pub fn close_up_lines(cells: [Cell], from: Size, to: Size, cursor: Size) -> (List<Cell>, Report) {
   claim contents(result.0) == contents(cells) and result.1.removed == cells.size - result.0.size
-  claim are_closed_up(lines_of(cells, from, to), result.0)
+  claim are_closed_up(classify_lines(cells, from, to), result.0)
 
-  lines = lines_of(cells, from, to)
+  lines = classify_lines(cells, from, to)
   var closed = List<Cell>(), unpinned = Set<Text>(), start: Size = 0, new_cursor: Size = 0
 
   // The lines that have been dealt with, as they were.
@@ -140,15 +140,15 @@ fn close_up(cells: [Cell], cursor: Size) -> (List<Cell>, Size) {
   var closed = List<Cell>(), new_cursor: Size? = none, at: Size = 0
   while at < cells.size {
     invariant at <= cells.size and contents(closed) == contents(cells[..at])
-    invariant if has_word_at(cells, at) or (at < cells.size and is_gap(cells[at])) {
+    invariant if has_word_at(cells, at) or (at < cells.size and cells[at].is_any_space()) {
       has_word_at(closed, closed.size - 1) == has_word_at(cells, at - 1)
     }
 
     invariant is_neat(if has_word_at(cells, at) { closed + [cells[at]] } else { closed })
     invariant if is_neat(cells) { closed == cells[..at] }
 
-    if is_gap(cells[at]) {
-      end = skip(cells, at, cell => is_gap(cell))
+    if cells[at].is_any_space() {
+      end = skip(cells, at, cell => cell.is_any_space())
       run = cells[at..end]
       kept = what_stays(run, parts_words: is_word_at(cells, at - 1) and is_word_at(cells, end))
       if at <= cursor < end { new_cursor = closed.size + cursor_in(kept, run, cursor - at) }
@@ -170,14 +170,14 @@ fn close_up(cells: [Cell], cursor: Size) -> (List<Cell>, Size) {
 
 // A waiting chord counts as a word.
 fn is_word_at(cells: [Cell], at: Int) -> Bool {
-  cells.get(at) is some(cell) and cell is not :line_end and not is_gap(cell)
+  cells.get(at) is some(cell) and cell is not :line_end and not cell.is_any_space()
 }
 
 // What a run of spaces becomes. One that has a chord is that chord's letter, so it never goes.
 fn what_stays(run: [Cell], parts_words: Bool) -> List<Cell> {
   claim lyric.chords_in(result) == lyric.chords_in(run)
-  claim if every cell in run { is_gap(cell) } {
-    every cell in result { is_gap(cell) }
+  claim if every cell in run { cell.is_any_space() } {
+    every cell in result { cell.is_any_space() }
   }
 
   claim if parts_words and run.size > 0 { result.size > 0 }
@@ -198,7 +198,7 @@ fn cursor_in(kept: [Cell], run: [Cell], at: Size) -> Size {
 }
 
 proof fn spaces_add_their_chords(before: [Cell], run: [Cell]) {
-  require every cell in run { is_gap(cell) }
+  require every cell in run { cell.is_any_space() }
   claim contents(before + run)
     == contents(before)
       + run.filter_map(cell => cell.chord()).map(chord => Content.chord_on_space(chord))

@@ -40,7 +40,7 @@ fn chords_once_pinned(text: Str) -> List<(Cell, Int)> {
   _ = editor.pin_chord_lines()
   for cell in editor.song.cells {
     if cell.chord() is not none { found.push((cell, before)) }
-    if not lyric.is_gap(cell) { before += 1 }
+    if not cell.is_any_space() { before += 1 }
   }
 
   found
@@ -124,4 +124,4 @@ test "whatever is selected, Ctrl-N passes over the lines that the model does, an
   expect (user.app.notice == "There's nothing to undo.") == (removed == 0)
 }
 
-fn ink(cells: [Cell]) -> Int { cells.count(cell => not lyric.is_gap(cell)) }
+fn ink(cells: [Cell]) -> Int { cells.count(cell => not cell.is_any_space()) }
