@@ -174,7 +174,7 @@ pub spec fn is_unpinned(before: [Cell], after: [Cell], from: Int, to: Int) -> Bo
     and every cell in after[from..after.size - (before.size - to)] { cell.chord() is none }
 }
 
-// Replaces the cells from `from` up to `to`, chords and all. Every edit of the words ends up here.
+// Replaces the cells from `from` up to `to`, chords and all.
 pub fn splice(edit cells: List<Cell>, from: Size, to: Size, added: [Cell]) {
   require from <= to <= cells.size
   claim cells == (old cells)[..from] + added + (old cells)[to..]

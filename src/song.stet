@@ -133,6 +133,9 @@ pub spec fn is_in_new_key(cells: [Cell], was: Key?, now: Key?, semitones: Int) -
 pub fn Song.transposed(self, semitones: Int) -> Song {
   claim is_transposed(self, result, semitones) and result.capo == @capo
   claim if result.key() returns now { is_in_new_key(result.cells, @key(), now, semitones) }
+
+  // The claim above says this too, but only once `result.key()` is known to return. The proof of
+  // `bring_along` needs it without that, since it never asks for the new key.
   claim if semitones % 12 != 0 and @key() is some(was) {
     all_suit(result.cells, was.moved(semitones))
   }
