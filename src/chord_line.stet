@@ -61,7 +61,13 @@ pub fn Kind.hands_down_to(self, next: Kind) -> Bool {
   }
 }
 
-pub type Line { pub readonly cells: [Cell], pub readonly kind: Kind, pub readonly is_chosen: Bool }
+pub type Line {
+  // The position of its first cell in the lyric.
+  pub readonly start: Size,
+  pub readonly cells: [Cell],
+  pub readonly kind: Kind,
+  pub readonly is_chosen: Bool,
+}
   claim (@kind is :already_pinned) == @cells.any(cell => cell.chord() is not none)
 
 spec fn start_of(lines: [[Cell]], at: Int) -> Int { lines[..at].sum(line => line.size + 1) }
@@ -80,7 +86,7 @@ pub fn classify_lines(cells: [Cell], from: Size, to: Size) -> List<Line> {
   var lines = List<Line>(), start = 0
   for line in lyric.split_lines(cells) {
     is_chosen = max(from, start) < min(to, start + line.size)
-    lines.push(Line { cells: line, kind: kind_of(line), is_chosen })
+    lines.push(Line { start, cells: line, kind: kind_of(line), is_chosen })
     start += line.size + 1
   }
 

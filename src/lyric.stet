@@ -81,6 +81,10 @@ pub fn split_lines(cells: [Cell]) -> List<[Cell]> { cells.split_where(cell => ce
 // What claims mean by a lyric's lines. It's kept apart from `split_lines`, so that it checks that.
 pub spec fn lines_in(cells: [Cell]) -> [[Cell]] { cells.split_where(cell => cell is :line_end) }
 
+pub spec fn is_one_line(cells: [Cell]) -> Bool {
+  every cell in cells { cell is not :line_end }
+}
+
 pub spec fn joined(lines: [[Cell]]) -> [Cell] {
   last = lines.last() else return []
   if lines.size == 1 { last } else { joined(lines[..lines.size - 1]) + [Cell.line_end] + last }
@@ -95,7 +99,7 @@ pub proof fn lines_add_up(first: [Cell], second: [Cell]) {
 }
 
 pub proof fn one_line(cells: [Cell]) {
-  require every cell in cells { cell is not :line_end }
+  require is_one_line(cells)
   claim lines_in(cells) == [cells]
 }
 

@@ -1,7 +1,7 @@
 // Closes up the extra spaces in a lyric.
 import ./chord { Chord }
 import ./chord_line { Line, classify_lines, needs_columns }
-import ./lyric { Cell, joined, lines_add_up, lines_in, lines_rejoin, one_line, skip }
+import ./lyric { Cell, is_one_line, joined, lines_add_up, lines_in, lines_rejoin, one_line, skip }
 
 pub data Report {
   // How many spaces went.
@@ -78,64 +78,87 @@ pub fn close_up_lines(cells: [Cell], from: Size, to: Size, cursor: Size) -> (Lis
   claim are_closed_up(classify_lines(cells, from, to), result.0)
 
   lines = classify_lines(cells, from, to)
-  var closed = List<Cell>(), unpinned = Set<Text>(), start: Size = 0, new_cursor: Size = 0
+  var closed = rewritten(lines, 0, cursor)
+  proof one_line(closed.cells)
+  for at in 1..lines.size {
+    invariant contents(closed.cells) == contents(joined(lines_in(cells)[..at]))
+    invariant are_closed_up(lines[..at], closed.cells)
 
-  // The lines that have been dealt with, as they were.
-  spec var done: [Cell] = []
-  for at, line in lines {
-    invariant done == joined(lines_in(cells)[..at])
-    invariant contents(closed) == contents(done)
-    invariant if at == 0 { closed.is_empty() } else { lines_in(closed).size == at }
-    invariant every i in 0..at { is_closed_up(lines, i, lines_in(closed)[i]) }
-
-    names = names_for(lines, at)
-    if line.is_chosen and names is some(found) { unpinned.add(chord_line.quoted(found)) }
-    offset = max(cursor - start, 0)
-    (now, landing) = if line.is_chosen and names is none {
-      close_up(line.cells, offset)
-    } else {
-      (copy line.cells, offset)
-    }
-
-    prove is_closed_up(lines, at, now)
-    proof if at > 0 {
-      add_line(done, line.cells)
-      add_line(closed, now)
-    }
-
-    proof one_line(now)
-    spec done = if at > 0 { done + [Cell.line_end] + line.cells } else { line.cells }
-    if at > 0 { closed.push(:line_end) }
-    if start <= cursor <= start + line.cells.size { new_cursor = closed.size + landing }
-    closed.append(now)
-    start += line.cells.size + 1
+    proof contents_add_up(joined(lines_in(cells)[..at]), lines[at].cells)
+    closed.add_line(rewritten(lines, at, cursor))
   }
 
   proof lines_rejoin(cells)
   report = Report {
-    removed: cells.size - closed.size,
-    unpinned: unpinned.keys(),
-    cursor: new_cursor,
+    removed: cells.size - closed.cells.size,
+    unpinned: unpinned_quotes(lines),
+    cursor: closed.cursor else panic("the cursor is in one of the lines"),
   }
 
-  (closed, report)
+  (closed.cells, report)
 }
 
-// The chord line or doubtful line that the line at `at` is, or would take its chords from.
-fn names_for(lines: [Line], at: Size) -> [Cell]? {
+type Treatment =
+  | not_chosen
+  // Ctrl-R needs its columns, for the chord line or doubtful line at this index.
+  | left_for_pinning(Size)
+  | closed_up
+
+fn treatment_of(lines: [Line], at: Size) -> Treatment {
   line = lines[at]
-  if line.kind is :chords(_) | :doubtful(_) { return line.cells }
-  above = try lines.get(at - 1)
-  if above.kind.hands_down_to(line.kind) { above.cells } else { none }
+  if not line.is_chosen { return :not_chosen }
+  if line.kind is :chords(_) | :doubtful(_) { return :left_for_pinning(at) }
+  if at > 0 and lines[at - 1].kind.hands_down_to(line.kind) { return :left_for_pinning(at - 1) }
+  :closed_up
 }
 
-// Returns a line without its extra spaces, and where the cursor then is.
-fn close_up(cells: [Cell], cursor: Size) -> (List<Cell>, Size) {
+fn unpinned_quotes(lines: [Line]) -> List<Text> {
+  var quotes = Set<Text>()
+  for at in 0..lines.size {
+    :left_for_pinning(source) = treatment_of(lines, at) else continue
+    quotes.add(chord_line.quoted(lines[source].cells))
+  }
+
+  quotes.keys()
+}
+
+// One or more whole lines, and where the cursor is if it's in them.
+data Passage { cells: List<Cell>, cursor: Size? }
+
+fn Passage.add_line(edit self, take line: Passage) {
+  spec added = old line.cells
+  claim contents(@cells) == contents(old @cells) + [Content.line_end] + contents(added)
+  claim if is_one_line(added) { lines_in(@cells) == lines_in(old @cells) + [added[..]] }
+
+  proof contents_add_up(@cells, line.cells)
+  proof lines_add_up(@cells, line.cells)
+  proof if is_one_line(line.cells) { one_line(line.cells) }
+  @cells.push(:line_end)
+  if line.cursor is some(at) { @cursor = @cells.size + at }
+  @cells.append(take line.cells)
+}
+
+// What the line at `at` becomes. `cursor` is a position in the whole lyric.
+fn rewritten(lines: [Line], at: Size, cursor: Size) -> Passage {
+  claim contents(result.cells) == contents(lines[at].cells)
+  claim is_closed_up(lines, at, result.cells)
+  claim if is_one_line(lines[at].cells) { is_one_line(result.cells) }
+
+  line = lines[at]
+  offset = cursor - line.start
+  (cells, landing) = match treatment_of(lines, at) {
+    :closed_up => close_up(line.cells, offset)
+    :not_chosen | :left_for_pinning(_) => (copy line.cells, offset)
+  }
+
+  Passage { cells, cursor: if 0 <= offset <= line.cells.size { landing } else { none } }
+}
+
+// Returns a line without its extra spaces, and where a cursor that's in it then is.
+fn close_up(cells: [Cell], cursor: Int) -> (List<Cell>, Int) {
   claim contents(result.0) == contents(cells) and is_neat(result.0)
   claim if is_neat(cells) { result.0 == cells }
-  claim if every cell in cells { cell is not :line_end } {
-    every cell in result.0 { cell is not :line_end }
-  }
+  claim if is_one_line(cells) { is_one_line(result.0) }
 
   var closed = List<Cell>(), new_cursor: Size? = none, at: Size = 0
   while at < cells.size {
@@ -186,6 +209,8 @@ fn what_stays(run: [Cell], parts_words: Bool) -> List<Cell> {
     result == run
   }
 
+  // Without this, the prover searches for a long time.
+  prove lyric.is_any_space(" ")
   var kept = lyric.chords_in(run).map(chord => Cell.letter(" ", chord))
   if parts_words and kept.is_empty() { kept.push(:letter(" ", none)) }
   if kept.size < run.size { kept } else { copy run }
@@ -207,10 +232,7 @@ proof fn spaces_add_their_chords(before: [Cell], run: [Cell]) {
 }
 
 // A line break ends any word, so a lyric can be read a line at a time.
-proof fn add_line(cells: [Cell], line: [Cell]) {
+proof fn contents_add_up(cells: [Cell], line: [Cell]) {
   claim contents(cells + [Cell.line_end] + line)
     == contents(cells) + [Content.line_end] + contents(line)
-  claim lines_in(cells + [Cell.line_end] + line) == lines_in(cells) + lines_in(line)
-
-  lines_add_up(cells, line)
 }
