@@ -3,6 +3,7 @@ import unicode
 import ./lyric { Cell }
 import ./notation { Piece, cells_from, cells_from_pieces, notation_of }
 import ./reader
+import ./selection { Selection, chosen_lines, select }
 import ./sheet
 import ./song { Song }
 import ./song_file
@@ -87,11 +88,11 @@ fn with_chords(words: Str, names: Map<Int, Text>) -> Text {
   notation
 }
 
-fn model(lines: [Line], is_chosen: fn(Int) -> Bool) -> Text {
+fn model(lines: [Line], chosen: Set<Int>) -> Text {
   var after = lines.map(line => some(line.notation()))
   for at, line in lines {
     (names, left) = line.taken_apart() else continue
-    if not is_chosen(at) { continue }
+    if not chosen.has(at) { continue }
     if line is :chords(_) and lines.get(at + 1) is some(:words(_)) {
       after[at] = if left.is_empty() { none } else { left }
       after[at + 1] = with_chords(lines[at + 1].notation(), names)
@@ -105,25 +106,15 @@ fn model(lines: [Line], is_chosen: fn(Int) -> Bool) -> Text {
 
 test "whatever is selected, Ctrl-R does as the model does, and that can be saved and undone" (
   lines: Lines,
-  ends: (u8, u8)?,
+  selection: Selection,
 ) {
   var user = Typist(lines.map(line => line.notation()).join("\n"))
   before = copy user.app.editor.song
-  if ends is some((anchor, cursor)) {
-    user.app.editor.move_to(anchor % (before.cells.size + 1), selects: false)
-    user.app.editor.move_to(cursor % (before.cells.size + 1), selects: true)
-  }
-
-  (from, to) = user.app.editor.selection()
-  var selected = Set<Int>()
-  for at in from..to {
-    if before.cells[at] is :letter(_, _) {
-      selected.add(before.cells[..at].count(cell => cell is :line_end))
-    }
-  }
+  select(edit user.app.editor, selection)
+  chosen = chosen_lines(user.app.editor)
 
   user.press(ctrl('r'))
-  expect user.lyric() == model(lines, at => from == to or selected.has(at))
+  expect user.lyric() == model(lines, chosen)
   after = copy user.app.editor.song
   added = lyric.chords_in(after.cells).size - lyric.chords_in(before.cells).size
   expect user.app.notice.starts_with(if added == 0 { "No chord" } else { "Pinned {added} chord" })

@@ -1,5 +1,6 @@
 // Generated lyrics, closed up by Ctrl-N and by a slow model that judges each cell by itself.
 import ./lyric { Cell }
+import ./selection { Selection, chosen_lines, select }
 import ./song_file
 import ./typist { Typist, ctrl }
 
@@ -48,28 +49,18 @@ type Parts = List<Part> where it.size <= 30
 
 test "wherever the cursor and the selection are, Ctrl-N does as the model does, and can be undone" (
   parts: Parts,
-  anchor: u8,
-  other_end: u8?,
+  selection: Selection,
 ) {
   var user = Typist(parts.map(part => part.notation).join(""))
   before = copy user.app.editor.song
   cells = before.cells
-  user.app.editor.move_to(anchor % (cells.size + 1), selects: false)
-  if other_end is some(end) {
-    user.app.editor.move_to(end % (cells.size + 1), selects: true)
-  }
-
-  (from, to) = user.app.editor.selection()
+  select(edit user.app.editor, selection)
+  chosen = chosen_lines(user.app.editor)
   cursor = user.app.editor.cursor
-
-  var selected = Set<Int>()
-  for at in from..to {
-    if cells[at] is not :line_end { selected.add(line_number(cells, at)) }
-  }
 
   var fates = List<Cell?>()
   for at, cell in cells {
-    is_chosen = from == to or selected.has(line_number(cells, at))
+    is_chosen = chosen.has(line_number(cells, at))
     fates.push(if is_chosen { fate(cells, at) } else { cell })
   }
 

@@ -1,6 +1,7 @@
 // Ctrl-N on generated sheets whose chords aren't all pinned yet.
 import ./editor { Editor }
 import ./lyric { Cell }
+import ./selection { Selection, chosen_lines, select }
 import ./song_file
 import ./typist { Typist, ctrl }
 
@@ -28,12 +29,6 @@ type Lines = List<Line> where it.size <= 8
 
 fn text_of(lines: [Line]) -> Text { lines.map(line => line.padded).join("\n") }
 
-fn select(edit editor: Editor, ends: (u8, u8)?) {
-  (anchor, cursor) = ends else return
-  editor.move_to(anchor % (editor.song.cells.size + 1), selects: false)
-  editor.move_to(cursor % (editor.song.cells.size + 1), selects: true)
-}
-
 // Each chord's cell after Ctrl-R, and how much that isn't a space comes before it.
 fn chords_once_pinned(text: Str) -> List<(Cell, Int)> {
   var editor = Editor.new(song_file.read(text)), found = List<(Cell, Int)>(), before = 0
@@ -48,10 +43,10 @@ fn chords_once_pinned(text: Str) -> List<(Cell, Int)> {
 
 fn mended(text: Str) -> Text { text.replace("*", " ").replace("-", " ") }
 
-fn expect_same_chords(lines: [Line], ends: (u8, u8)?) {
+fn expect_same_chords(lines: [Line], selection: Selection) {
   padded = "{text_of(lines)}\n"
   var editor = Editor.new(song_file.read(padded))
-  select(edit editor, ends)
+  select(edit editor, selection)
   _ = editor.close_up_spaces()
   closed = song_file.write(editor.song)
   expect (padded, chords_once_pinned(closed)) == (padded, chords_once_pinned(padded))
@@ -61,23 +56,25 @@ fn expect_same_chords(lines: [Line], ends: (u8, u8)?) {
 
 test "Ctrl-N never changes where Ctrl-R puts a chord, even from a line that's mended in between" (
   lines: Lines,
-  ends: (u8, u8)?,
+  selection: Selection,
 ) {
-  expect_same_chords(lines, ends)
+  expect_same_chords(lines, selection)
 }
 
 test "Ctrl-N keeps Ctrl-R's chords on every sheet of three lines" {
   first = each(Line.all)
   for second in Line.all {
-    for third in Line.all { expect_same_chords([first, second, third], none) }
+    for third in Line.all {
+      expect_same_chords([first, second, third], Selection { anchor: 0, other_end: none })
+    }
   }
 }
 
 // What Ctrl-N leaves of the lines, and the quotes in its notice.
-fn model(lines: [Line], is_chosen: fn(Int) -> Bool) -> (Text, List<Text>) {
+fn model(lines: [Line], chosen: Set<Int>) -> (Text, List<Text>) {
   var after = lines.map(line => line.padded), quotes = List<Text>()
   for at, line in lines {
-    if not is_chosen(at) { continue }
+    if not chosen.has(at) { continue }
     if line.role is :names | :labeled_names {
       quotes.push_unique("“{line.neat}”")
     } else if line.role is :words and at > 0 and lines[at - 1].role is :names {
@@ -92,20 +89,12 @@ fn model(lines: [Line], is_chosen: fn(Int) -> Bool) -> (Text, List<Text>) {
 
 test "whatever is selected, Ctrl-N passes over the lines that the model does, and quotes them" (
   lines: Lines,
-  ends: (u8, u8)?,
+  selection: Selection,
 ) {
   var user = Typist.opening("{text_of(lines)}\n")
-  select(edit user.app.editor, ends)
+  select(edit user.app.editor, selection)
   before = copy user.app.editor
-  (from, to) = before.selection()
-  var selected = Set<Int>()
-  for at in from..to {
-    if before.song.cells[at] is not :line_end {
-      selected.add(before.song.cells[..at].count(cell => cell is :line_end))
-    }
-  }
-
-  (text, quotes) = model(lines, at => from == to or selected.has(at))
+  (text, quotes) = model(lines, chosen_lines(before))
   removed = text_of(lines).char_count() - text.char_count()
   var notice = List<Text>()
   if removed > 0 {
