@@ -1,13 +1,11 @@
 import ./note { Note }
-import ./notation { chord_named }
+import ./notation { chords_named }
 import ./song { Song }
 
-fn chords_named(names: Str) -> List<Chord> { names.words().map(name => chord_named(name)) }
-
-fn song_of(chords: [Chord]) -> Song { Song { cells: chords.map(chord => :waiting(chord)) } }
+fn song_of_chords(chords: [Chord]) -> Song { Song { cells: chords.map(chord => :waiting(chord)) } }
 
 fn best(names: Str, known: Str) -> Fret {
-  best_fret(song_of(chords_named(names)).sounds(), shapes_of(chords_named(known)))
+  best_fret(song_of_chords(chords_named(names)).sounds(), shapes_of(chords_named(known)))
 }
 
 test "a song in a hard key gets a capo, and one in an easy key doesn't" {
@@ -107,7 +105,7 @@ test "no fret shows more known chords than the best" (
   others: List<Sample>,
   capo: Fret,
 ) {
-  song = Song { ..song_of(played.map(each => each.0.chord())), capo }
+  song = Song { ..song_of_chords(played.map(each => each.0.chord())), capo }
   var learned = copy others
   for (sample, at) in played {
     fret = at else continue

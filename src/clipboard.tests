@@ -2,7 +2,7 @@
 import ./chord { Chord }
 import ./lyric { chords_in }
 import ./notation { cells_from }
-import ./typist { Typist, capo_on, ctrl, down, shift_by, shift_right }
+import ./typist { Typist, capo_on, ctrl, down, paste, shift_by, shift_right }
 
 fn correct_key(name: Str) -> Text { "{ctrl('e')}\t{ctrl('u')}{name}\r" }
 
@@ -41,7 +41,7 @@ test "moves that come to nothing or to an octave, and a corrected key, leave the
 
 test "text from outside the editor is taken as written" {
   var user = Typist("[C]one")
-  user.press("{ctrl('c')}{shift_by(2)}\x1b[200~[G]x\x1b[201~")
+  user.press("{ctrl('c')}{shift_by(2)}{paste("[G]x")}")
   expect user.lyric() == "[G]x[D]one"
 }
 

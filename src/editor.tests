@@ -1,9 +1,9 @@
-import ./notation { cells_from, chord_named, notation_of }
+import ./notation { cells_from, chord_named, notation_of, song_from }
 
 // The | in `notation` is the cursor.
 fn editing(notation: Str) -> Editor {
-  cells = cells_from(notation.replace("|", ""))
-  Editor { ..Editor.new(Song { cells }), cursor: cells_from(notation.cut('|').0).size }
+  song = song_from(notation.replace("|", ""))
+  Editor { ..Editor.new(song), cursor: cells_from(notation.cut('|').0).size }
 }
 
 fn Editor.shown(self) -> Text {

@@ -1,6 +1,4 @@
-import ./notation { chord_named }
-
-fn chords_named(names: Str) -> List<Chord> { names.words().map(name => chord_named(name)) }
+import ./notation { chord_named, chords_named }
 
 fn guessed(names: Str) -> Text? { guess(chords_named(names)).map(key => key.name()) }
 

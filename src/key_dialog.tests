@@ -1,4 +1,4 @@
-import ./typist { Typist, ctrl, down, escape, up }
+import ./typist { Typist, ctrl, down, escape, go_to_shift, up }
 
 test "each key is listed with its chords, and Enter shifts the song" {
   var user = Typist("[G]one [C]two [D/F#]three [G]four")
@@ -14,7 +14,7 @@ test "every row shifts the song as far as it says, into the key that it names" {
   shift = each(-5..=6)
   var user = Typist("[G]one [Em]two [D/F#]three [G]four")
   before = copy user.app.editor.song
-  user.press("{ctrl('t')}{(if shift > 0 { up } else { down }).repeat(shift.abs())}")
+  user.press(go_to_shift(shift))
   after = before.transposed(shift)
   key = keys[(shift + 4).floor_mod(12)]
   chords = after.chords().map(chord => chord.name()).join(" ")
@@ -25,7 +25,7 @@ test "every row shifts the song as far as it says, into the key that it names" {
 
 test "in a short window, the list scrolls to the key that's selected" {
   var user = Typist("[Bb]one", (50, 12))
-  user.press("{ctrl('t')}{down.repeat(5)}")
+  user.press(go_to_shift(-5))
   expect user.sees("F    down 5")
 }
 

@@ -4,7 +4,7 @@ import extra/tui
 import server/scenarios {
   HostProcess, becomes_true, read_file, run_command, start_command, write_file,
 }
-import ./typist { ctrl, down, up }
+import ./typist { ctrl, down, paste, shift_by, up }
 
 const leave_full_screen = "\x1b[?1049l"
 
@@ -55,7 +55,7 @@ test "a change to just the title, the key or the capo is there the next time" wi
   (keys, shown) = each(
     ("{ctrl('e')}Lullaby\r", "Lullaby"),
     ("{ctrl('e')}\tEm\r", "Key of Em"),
-    ("{ctrl('t')}{up}\r", "Key of Ab"),
+    (shift_by(1), "Key of Ab"),
     ("{ctrl('o')}{down}{down}\r", "Key of G, capo 2 (play in F)"),
   )
 
@@ -71,7 +71,7 @@ test "a pasted sheet is saved as it is, and has the same hint until it's pinned"
   on_machine(() => {
     hint = "Ctrl-R pins chord lines to the words."
     first = open("new.cho")
-    press(first, "\x1b[200~[Verse 1]\r G      G7\rAmazing grace\x1b[201~", hint)
+    press(first, paste("[Verse 1]\r G      G7\rAmazing grace"), hint)
     expect quit(first) == 0 and read_file("new.cho") == "[Verse 1]\n G      G7\nAmazing grace\n"
 
     second = open("new.cho")

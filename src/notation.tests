@@ -1,8 +1,11 @@
 // A short way to write lyrics in tests: "[G]a" is G over the letter a, and "[G]_" is a waiting G.
 import ./chord { Chord }
 import ./lyric { Cell }
+import ./song { Song }
 
 pub fn chord_named(name: Str) -> Chord { Chord.parse(name) else panic("{name} isn't a chord") }
+
+pub fn chords_named(names: Str) -> List<Chord> { names.words().map(name => chord_named(name)) }
 
 pub fn cells_from(notation: Str) -> List<Cell> {
   (first, rest) = notation.cut('[')
@@ -19,6 +22,8 @@ pub fn cells_from(notation: Str) -> List<Cell> {
 
   cells
 }
+
+pub fn song_from(notation: Str) -> Song { Song { cells: cells_from(notation) } }
 
 pub fn notation_of(cells: [Cell]) -> Text {
   var notation = ""

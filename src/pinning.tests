@@ -1,5 +1,5 @@
 // Ctrl-R, as the user sees it.
-import ./typist { Typist, ctrl, down, shift_by, shift_right }
+import ./typist { Typist, ctrl, down, paste, shift_by, shift_right }
 
 // The song's file after Ctrl-R, less its last line break.
 fn after_pinning(text: Str) -> Text {
@@ -23,8 +23,6 @@ const pinned_grace = """
   """
 
 const hint = "Ctrl-R pins chord lines to the words."
-
-fn paste(text: Str) -> Text { "\x1b[200~{text}\x1b[201~" }
 
 test "Ctrl-R pins each chord to the letter under it, and one Ctrl-Z undoes that" {
   var user = Typist()

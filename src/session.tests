@@ -5,16 +5,16 @@ import ./notation { Piece, cells_from_pieces, notation_of }
 import ./reader { is_chord_line }
 import ./song { Song }
 import ./song_file
-import ./typist { Typist, ctrl }
+import ./typist { Typist, ctrl, paste }
 
-table Stroke       | keys: Str {
+table Stroke       | keys: Text {
   letter           | "a"
   space            | " "
   wide             | "歌"
   accent           | "\u{301}"
   invisible        | "\u{200b}"
   invisible_letter | "\u{1160}"
-  paste_invisible  | "\x1b[200~[D]\u{200b}o\x1b[201~"
+  paste_invisible  | paste("[D]\u{200b}o")
   bracket          | "["
   enter            | "\r"
   backspace        | "\x7f"
@@ -35,8 +35,8 @@ table Stroke       | keys: Str {
   copy_line        | "\x03"
   cut              | "\x18"
   paste            | "\x16"
-  paste_text       | "\x1b[200~[D]o\rh\x1b[201~"
-  paste_sheet      | "\x1b[200~T\rKey of D\rG  Em\r\x1b[201~"
+  paste_text       | paste("[D]o\rh")
+  paste_sheet      | paste("T\rKey of D\rG  Em\r")
   pin_lines        | "\x12"
   close_up         | "\x0e"
   undo             | "\x1a"

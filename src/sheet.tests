@@ -1,14 +1,12 @@
 import unicode
 import ./capo { Fret }
-import ./notation { Piece, cells_from, cells_from_pieces }
+import ./notation { Piece, cells_from, cells_from_pieces, song_from }
 import ./reader { is_chord_line }
 import ./song_file
 
-fn song_of(notation: Str) -> Song { Song { cells: cells_from(notation) } }
-
 test "a sheet has the title, the key and the capo, and then the chords above the words" {
   grace = Song {
-    ..song_of("A[G]mazing grace, how [C]sweet the [G]sound\n\n"),
+    ..song_from("A[G]mazing grace, how [C]sweet the [G]sound\n\n"),
     title: "Grace",
     capo: 3,
   }
@@ -25,7 +23,7 @@ test "a sheet has the title, the key and the capo, and then the chords above the
 }
 
 test "a song with no title and no chords is just its words" {
-  expect text(song_of("one\n\ntwo"), 72) == "one\n\ntwo\n" and text(song_of(""), 72) == ""
+  expect text(song_from("one\n\ntwo"), 72) == "one\n\ntwo\n" and text(song_from(""), 72) == ""
 }
 
 test "a song with a capo and no chords is headed by just the capo" {
@@ -33,15 +31,15 @@ test "a song with a capo and no chords is headed by just the capo" {
 }
 
 test "spaces that wrap don't make an empty line" {
-  expect lines(song_of("four     \nfive"), 4) == ["four", "five"]
+  expect lines(song_from("four     \nfive"), 4) == ["four", "five"]
 }
 
 test "an indented line that has to wrap doesn't get an empty line above it" {
-  expect lines(song_of("one\n  春が来た春が来た"), 12) == ["one", "  春が来た春", "  が来た"]
+  expect lines(song_from("one\n  春が来た春が来た"), 12) == ["one", "  春が来た春", "  が来た"]
 }
 
 fn pages(notation: Str) -> List<List<Text>> {
-  lines(song_of(notation), 72).split_where(line => line == page_break).map(page => copy page)
+  lines(song_from(notation), 72).split_where(line => line == page_break).map(page => copy page)
 }
 
 test "a page never ends between chords and their words" {

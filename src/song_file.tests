@@ -1,6 +1,6 @@
 import ./notation { Piece, cells_from, chord_named, notation_of }
 import ./sheet
-import ./typist { Typist, ctrl, down, home }
+import ./typist { Typist, ctrl, down, home, paste }
 
 test "a song is written in the style of ChordPro" {
   grace = Song {
@@ -150,7 +150,7 @@ test "empty brackets are words, unless they come straight after a chord" {
 
 test "pasted empty brackets are words too" {
   var user = Typist()
-  user.press("\x1b[200~[] learn\x1b[201~")
+  user.press(paste("[] learn"))
   expect user.app.editor.song.cells == lyric.cells_of("[] learn")
 }
 

@@ -4,7 +4,7 @@ import ./chord { Chord }
 import ./notation { chord_named }
 import ./sheet
 import ./song_file
-import ./typist { Typist, ctrl, shift_by }
+import ./typist { Typist, ctrl, paste, shift_by }
 
 test "chords in songbook spellings are shifted with the rest" {
   var user = Typist.opening("[C]Slow [C7/9]river, [Co7]roll [Dmi]on [G7]home")
@@ -53,7 +53,7 @@ test "an m in brackets is minor, for the key and for the root that a shift gives
 test "they're taken at the prompt and in pasted text" {
   name = each("Ami AMin Cma7 CMA7 CMAJ7 F△ F∆ Bo7 Bº BØ G7omit3 C7/9".words().list())
   var user = Typist("a")
-  user.press("{ctrl('k')}{name}\r\x1b[200~[{name}]b\x1b[201~")
+  user.press("{ctrl('k')}{name}\r{paste("[{name}]b")}")
   expect user.lyric() == "[{name}]b[{name}]a"
   expect user.app.editor.song.cells.size == 2
 }

@@ -2,7 +2,7 @@
 import extra/term_ui as ui
 import extra/tui { Frame }
 import ./app { App }
-import ./notation { cells_from, notation_of }
+import ./notation { notation_of, song_from }
 import ./song { Song }
 import ./song_file
 import ./view
@@ -17,10 +17,17 @@ pub const escape = "\x1b"
 
 pub fn ctrl(letter: u8) -> Text { "{Char(letter & 0x1f)}" }
 
-// The keys that shift the song up by this much, or down if it's negative.
-pub fn shift_by(semitones: Int) -> Text {
-  "{ctrl('t')}{(if semitones > 0 { up } else { down }).repeat(semitones.abs())}\r"
+// What a terminal sends when `text` is pasted into it.
+pub fn paste(text: Str) -> Text { "\x1b[200~{text}\x1b[201~" }
+
+// The keys that open the list of keys, and go to the shift up by this much, or down if it's
+// negative.
+pub fn go_to_shift(semitones: Int) -> Text {
+  "{ctrl('t')}{(if semitones > 0 { up } else { down }).repeat(semitones.abs())}"
 }
+
+// The keys that make that shift.
+pub fn shift_by(semitones: Int) -> Text { "{go_to_shift(semitones)}\r" }
 
 // The keys that put the capo on this fret.
 pub fn capo_on(fret: Int) -> Text { "{ctrl('o')}{up.repeat(11)}{down.repeat(fret)}\r" }
@@ -28,7 +35,7 @@ pub fn capo_on(fret: Int) -> Text { "{ctrl('o')}{up.repeat(11)}{down.repeat(fret
 pub type Typist { pub app: App, pub session: ui.Session }
 
 pub fn Typist.new(notation: Str = "", size: (Int, Int) = (80, 24)) -> Typist {
-  Typist.editing(Song { cells: cells_from(notation) }, size)
+  Typist.editing(song_from(notation), size)
 }
 
 // Starts with the song in a file that holds `text`.

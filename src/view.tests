@@ -1,4 +1,4 @@
-import ./typist { Typist, ctrl, down, escape, home, left, right, shift_right, up }
+import ./typist { Typist, ctrl, down, escape, home, left, paste, right, shift_right, up }
 
 test "a chord is dropped onto a letter, and floats above it" {
   var user = Typist()
@@ -88,13 +88,13 @@ test "scrolling never shows chords without their words, or words without their c
 
 test "pasted lines are added as words, with any chords that they have in brackets" {
   var user = Typist("[G]la")
-  user.press("\x1b[200~one\r\t[C]two\x1b[201~")
+  user.press(paste("one\r\t[C]two"))
   expect user.lyric() == "one\n [C]two[G]la"
 }
 
 test "a mark that's pasted after a letter is shown on it, and moves no chord" {
   var user = Typist("[C]e ❤ [G]b c")
-  user.press("{right}\x1b[200~\u{301}\x1b[201~{right}{right}\x1b[200~\u{fe0f}\x1b[201~")
+  user.press("{right}{paste("\u{301}")}{right}{right}{paste("\u{fe0f}")}")
   expect user.sees("  C   G\n  e\u{301} ❤ b c\n")
 }
 
@@ -111,7 +111,7 @@ test "a chord goes on the letter that the cursor shows, and not on something inv
 
 test "the cursor passes a letter and its pasted accent in one step" {
   var user = Typist("es")
-  user.press("{right}\x1b[200~\u{301}\x1b[201~{left}<{right}>")
+  user.press("{right}{paste("\u{301}")}{left}<{right}>")
   expect user.lyric() == "<e\u{301}>s"
 }
 
