@@ -57,54 +57,3 @@ test "a song with no chords gets no advice, even if it has a capo" {
   user.press(ctrl('o'))
   expect user.sees("\n There are no chords to fit a capo to yet. Ctrl-K adds one.\n")
 }
-
-// The row that's marked as best, for a song of this chord and E, if she knows that one, D and E.
-fn advice(played: Str, known: Str) -> Text {
-  var user = Typist.opening("[{played}]one [E]two")
-  user.press("{ctrl('o')}{ctrl('u')}{known} D E")
-  expect user.lyric() == "[{played}]one [E]two" and not user.sees("Not a chord")
-  ["2 2 of 2 best", "none 1 of 2 best"].first_where(row => user.sees(row)) else "another"
-}
-
-test "she knows a chord, however the song and her list spell it" {
-  (played, known) = each(
-    ("B9sus", "A9sus4"),
-    ("B13sus4", "A13sus"),
-    ("Bm6/9", "Am6add9"),
-    ("Bmaj6", "A6"),
-    ("BM6/9", "A6add9"),
-    ("B+9", "A9#5"),
-    ("Bmaj7#5", "A+maj7"),
-    ("B7b9#5", "A7#5b9"),
-    ("B+7b9", "A7(b9,#5)"),
-  )
-
-  expect advice(played, known) == "2 2 of 2 best"
-}
-
-test "she doesn't know a chord that has other notes, however alike their names are" {
-  (played, known) = each(
-    ("B9", "Aadd9"),
-    ("B7sus2", "A7sus"),
-    ("Bm6/9", "A6add9"),
-    ("Bmaj7", "A7"),
-    ("B7+9", "A9#5"),
-  )
-
-  expect advice(played, known) == "none 1 of 2 best"
-}
-
-test "a number in brackets isn't an added note, and maj6 is 6 within any name" {
-  (played, known, fret) = each(
-    ("B(9)", "A9", 2),
-    ("B7M(6)", "A7(6)", 2),
-    ("BΔ6", "A6", 2),
-    ("B(9)", "Aadd9", 0),
-    ("B7M", "Amaj7", 0),
-  )
-
-  var user = Typist.opening("[{played}]one [E]two")
-  user.app.known_chords = "{known} D E"
-  user.press("{ctrl('o')}\r")
-  expect user.app.mode is :writing and user.app.editor.song.capo == fret
-}

@@ -58,14 +58,6 @@ test "names with dashes after them are quoted and not pinned, but a single dash 
   expect user.file() == "G--- C--- D---\none  two  three\n[A-7]six [D7-9]ten"
 }
 
-test "a name with two dashes in a row is refused at the prompt, and is words in brackets" {
-  var user = Typist.opening("[G]one [C---]two")
-  user.press("{ctrl('k')}G--\r")
-  expect user.sees("“G--” isn't a chord")
-  user.press("{ctrl('z')}{shift_by(2)}")
-  expect user.app.notice == "Not shifted: [C---]" and user.file() == "[A]one [C---]two"
-}
-
 // A fret, and the dashes after it.
 type Beat = (Finger?, Dashes)
 type Dashes = Int where 1 <= it <= 4

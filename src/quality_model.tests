@@ -1,6 +1,9 @@
-// Chords that are built up from their notes, and spelled in every way that their parts allow.
+// Chords that are spelled in every way that their parts allow: first built up from their notes, and
+// then from the parts that songbooks write differently.
 import ./capo { Shape }
+import ./chord { Chord }
 import ./notation { chord_named }
+import ./song_file
 
 // Notes are semitones above the root, and a _ is a part that's left unwritten.
 table Third | before: Str | after: Str       | note: Int {
@@ -98,6 +101,74 @@ test "chords with different notes never have one shape" {
     for name in recipe.names() {
       (other, notes) = seen.get_or_insert(Shape.of(chord_named(name)), (name, recipe.notes()))
       expect (name, other, recipe.notes()) == (name, other, notes)
+    }
+  }
+}
+
+// Each part of a name as a songbook may have it, and what that means.
+const triads: List<(Text, Text)> = [
+  ("", ""),
+  ("m", "m"),
+  ("mi", "m"),
+  ("Min", "m"),
+  ("o7", "dim7"),
+  ("º", "°"),
+  ("Ø", "ø"),
+]
+
+const sevenths: List<(Text, Text)> = [
+  ("", ""),
+  ("ma", "maj"),
+  ("ma7", "maj7"),
+  ("MA7", "maj7"),
+  ("MAJ9", "maj9"),
+  ("△", "Δ"),
+  ("∆7", "Δ7"),
+  ("6/9", "6(9)"),
+  ("7/9", "7(9)"),
+  ("7/b5", "7(b5)"),
+  ("9/#5", "9(#5)"),
+  ("7/11/b13", "7(11)(b13)"),
+]
+
+const endings: List<(Text, Text)> = [
+  ("", ""),
+  ("omit3", "no3"),
+  ("(omit5)", "(no5)"),
+  ("no3", "no3"),
+  ("add9", "add9"),
+  ("alt", "alt"),
+  ("aug", "aug"),
+  ("sus4", "sus4"),
+]
+
+// The key that's guessed from this chord alone, and its root and bass after each shift from C.
+fn treatment_of(name: Str) -> List<Text> {
+  var seen: List<Text> = [song_file.read("[{name}]a").key_line()]
+  song = song_file.read("\{key: C}\n[{name}]a")
+  for semitones in 1..12 {
+    for chord in song.transposed(semitones).chords() {
+      seen.push(Chord { ..chord, quality: "" }.name())
+    }
+  }
+
+  seen
+}
+
+test "however its parts are spelled, a chord gets the same capo advice, key, root and bass" {
+  (triad, seventh) = (each(triads), each(sevenths))
+  for ending in endings {
+    for bass in ["", "/G", "/A"] {
+      typed = "C#{triad.0}{seventh.0}{ending.0}{bass}"
+      meant = "C#{triad.1}{seventh.1}{ending.1}{bass}"
+      if triad.0 == "m" and seventh.0 == "ma" {
+        expect Chord.parse(typed) is none
+        continue
+      }
+
+      expect chord_named(typed).name() == typed
+      expect (typed, Shape.of(chord_named(typed))) == (typed, Shape.of(chord_named(meant)))
+      expect (typed, treatment_of(typed)) == (typed, treatment_of(meant))
     }
   }
 }
