@@ -1,4 +1,9 @@
-// Generated lyrics, closed up by Ctrl-N and by a slow model that judges each cell by itself.
+// Ctrl-N against its slow model, whose two halves share nothing with spacing.stet:
+// - `fate` says which spaces go from a line, and is tried on lyrics that are made of Parts.
+// - `after_closing` says which lines are passed over, and is tried on sheets that are made of
+//   Lines.
+// The last tests check, on those sheets, that Ctrl-N keeps the columns that Ctrl-R needs.
+import ./editor { Editor }
 import ./lyric { Cell }
 import ./selection { Selection, chosen_lines, select }
 import ./song_file
@@ -77,4 +82,114 @@ test "wherever the cursor and the selection are, Ctrl-N does as the model does, 
   expect song_file.read(song_file.write(after)) == after
   user.press(ctrl('z'))
   expect user.app.editor.song == before
+}
+
+// Names are a chord line or a doubtful one, and they go over the next line if that's words.
+type Role = names | labeled_names | words | other
+
+table Line         | role: Role     | padded: Str            | neat: Str {
+  chords           | :names         | "  G     C  "          | "G C"
+  chords_and_marks | :names         | "|\u{a0} Am   D |  x2" | "| Am D | x2"
+  doubtful         | :names         | "G   C*   D"           | "G C* D"
+  dashed           | :names         | "G---  C---"           | "G--- C---"
+  labeled          | :labeled_names | "Intro:  G   C"        | "Intro: G C"
+  labeled_doubtful | :labeled_names | " [End]  G  C  D*"     | "[End] G C D*"
+  words            | :words         | " one   two  three "   | "one two three"
+  wide_words       | :words         | "歌\u{3000} 歌  la"    | "歌 歌 la"
+  fingering        | :words         | "C  x32010"            | "C x32010"
+  detail           | :words         | "Key  of  G"           | "Key of G"
+  pinned           | :other         | "[G]six   ten"         | "[G]six ten"
+  label            | :other         | " Verse  2: "          | "Verse 2:"
+  blank            | :other         | "   "                  | ""
+  empty            | :other         | ""                     | ""
+}
+
+type Lines = List<Line> where it.size <= 8
+
+fn text_of(lines: [Line]) -> Text { lines.map(line => line.padded).join("\n") }
+
+// What Ctrl-N leaves of the lines, and the quotes in its notice.
+fn after_closing(lines: [Line], chosen: Set<Int>) -> (Text, List<Text>) {
+  var after = lines.map(line => line.padded), quotes = List<Text>()
+  for at, line in lines {
+    if not chosen.has(at) { continue }
+    if line.role is :names | :labeled_names {
+      quotes.push_unique("“{line.neat}”")
+    } else if line.role is :words and at > 0 and lines[at - 1].role is :names {
+      quotes.push_unique("“{lines[at - 1].neat}”")
+    } else {
+      after[at] = line.neat
+    }
+  }
+
+  (after.join("\n"), quotes)
+}
+
+test "whatever is selected, Ctrl-N passes over the lines that the model does, and quotes them" (
+  lines: Lines,
+  selection: Selection,
+) {
+  var user = Typist.opening("{text_of(lines)}\n")
+  select(edit user.app.editor, selection)
+  before = copy user.app.editor
+  (text, quotes) = after_closing(lines, chosen_lines(before))
+  removed = text_of(lines).char_count() - text.char_count()
+  var notice = List<Text>()
+  if removed > 0 {
+    notice.push("Removed {removed.with_noun("space", "spaces")}.")
+  }
+
+  if not quotes.is_empty() { notice.push("Not pinned yet: {quotes.join(" ")}") }
+
+  user.press(ctrl('n'))
+  after = user.app.editor
+  expect user.file() == text and not after.has_selection()
+  expect user.app.notice == if notice.is_empty() { "No extra spaces." } else { notice.join(" ") }
+  expect ink(after.song.cells[..after.cursor]) == ink(before.song.cells[..before.cursor])
+  user.press(ctrl('z'))
+  expect user.app.editor.song == before.song
+  expect (user.app.notice == "There's nothing to undo.") == (removed == 0)
+}
+
+fn ink(cells: [Cell]) -> Int { cells.count(cell => not cell.is_any_space()) }
+
+// Each chord's cell after Ctrl-R, and how much that isn't a space comes before it.
+fn chords_once_pinned(text: Str) -> List<(Cell, Int)> {
+  var editor = Editor.new(song_file.read(text)), found = List<(Cell, Int)>(), before = 0
+  _ = editor.pin_chord_lines()
+  for cell in editor.song.cells {
+    if cell.chord() is not none { found.push((cell, before)) }
+    if not cell.is_any_space() { before += 1 }
+  }
+
+  found
+}
+
+fn mended(text: Str) -> Text { text.replace("*", " ").replace("-", " ") }
+
+fn expect_same_chords(lines: [Line], selection: Selection) {
+  padded = "{text_of(lines)}\n"
+  var editor = Editor.new(song_file.read(padded))
+  select(edit editor, selection)
+  _ = editor.close_up_spaces()
+  closed = song_file.write(editor.song)
+  expect (padded, chords_once_pinned(closed)) == (padded, chords_once_pinned(padded))
+  expect (padded, chords_once_pinned(mended(closed)))
+    == (padded, chords_once_pinned(mended(padded)))
+}
+
+test "Ctrl-N never changes where Ctrl-R puts a chord, even from a line that's mended in between" (
+  lines: Lines,
+  selection: Selection,
+) {
+  expect_same_chords(lines, selection)
+}
+
+test "Ctrl-N keeps Ctrl-R's chords on every sheet of three lines" {
+  first = each(Line.all)
+  for second in Line.all {
+    for third in Line.all {
+      expect_same_chords([first, second, third], Selection { anchor: 0, other_end: none })
+    }
+  }
 }
