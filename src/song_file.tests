@@ -2,6 +2,8 @@ import ./notation { Piece, cells_from, chord_named, notation_of }
 import ./sheet
 import ./typist { Typist, ctrl, down, home, paste }
 
+// The heading, line ends and other programs' lines.
+
 test "a song is written in the style of ChordPro" {
   grace = Song {
     title: "Amazing Grace",
@@ -30,12 +32,6 @@ test "a stray byte-order mark isn't a letter" {
   expect write(read("\u{feff}\u{feff}\u{feff}la")) == "la\n"
 }
 
-test "what isn't understood is kept as words, and written back as it was" {
-  text =
-    each("[Chorus] [a] [N.C.] [G\n", "\{capo: 12}\n\{key: H}\n\{start_of_chorus}\n", "\n\nla\n")
-  expect read(text).chords().is_empty() and write(read(text)) == text
-}
-
 test "a second title isn't lost" {
   found = read("\{title: One}\nla\n\{title: Two}\n")
   expect found.title == "One" and notation_of(found.cells) == "la\n\{title: Two}"
@@ -45,54 +41,6 @@ test "a later song's capo, or a later verse's key, isn't given to the chords abo
   expect read("\{title: One}\n[G]la\n\n\{title: Two}\n\{capo: 3}\n[D]di [G]da\n").key_line()
     == "Key of G"
   expect read("[G]la [C]la\n\{key: A}\n[A]la\n\{key: G}\n[G]la\n").key_line() == "Key of G"
-}
-
-test "saving adds no backslash to another song's title, or to a slide in tablature" {
-  text = each("\{title: One}\n\nla\n\{title: Two}\n", "e|--7\\5--|\n")
-  expect write(read(text)) == text
-}
-
-test "words that look like chords or directives come back as words" {
-  typed = Song { cells: lyric.cells_of(each("[G]la", "[]", "\{capo: 1}", `\[G]`, `a\`)) }
-  expect read(write(typed)) == typed
-}
-
-table Trap   | text: Str {
-  open       | "["
-  close      | "]"
-  empty      | "[]"
-  chord_name | "G"
-  backslash  | `\`
-  brace      | "\{"
-  directive  | "\{title: x}"
-  title_line | "\{title: x}\n"
-  key_line   | "\{key: G}\n"
-  capo_line  | "\{capo: 1}\n"
-}
-
-type Part = piece(Piece) | trap(Trap) | trap_with_chord(Trap)
-
-fn Part.cells(self) -> List<Cell> {
-  match self {
-    :piece(piece) => cells_from(piece.notation)
-    :trap(trap) => lyric.cells_of(trap.text)
-    :trap_with_chord(trap) => {
-      var cells = lyric.cells_of(trap.text)
-      lyric.pin(edit cells, 0, chord_named("A"))
-      cells
-    }
-  }
-}
-
-test "any song reads back as it was" (parts: List<Part>, title: Text, key: Key?, capo: Fret) {
-  cells = parts.flat_map(part => part.cells())
-  original = Song { title: song.tidy_title(title), stated_key: key, capo, cells }
-  expect read(write(original)) == original
-}
-
-test "any text can be read, and saving it again changes it no further" (text: Text) {
-  saved = write(read(text))
-  expect write(read(saved)) == saved
 }
 
 // Lines that a file from another program may have.
@@ -132,6 +80,24 @@ test "another program's lines are saved as they were, and only the heading's may
 test "a file is the same song, however its lines end" (lines: List<Line>) {
   text = file_of(lines)
   expect read(text.replace("\n", each("\r\n", "\r", "\u{2028}", "\u{2029}"))) == read(text)
+}
+
+// Brackets, braces and backslashes among the words.
+
+test "what isn't understood is kept as words, and written back as it was" {
+  text =
+    each("[Chorus] [a] [N.C.] [G\n", "\{capo: 12}\n\{key: H}\n\{start_of_chorus}\n", "\n\nla\n")
+  expect read(text).chords().is_empty() and write(read(text)) == text
+}
+
+test "saving adds no backslash to another song's title, or to a slide in tablature" {
+  text = each("\{title: One}\n\nla\n\{title: Two}\n", "e|--7\\5--|\n")
+  expect write(read(text)) == text
+}
+
+test "words that look like chords or directives come back as words" {
+  typed = Song { cells: lyric.cells_of(each("[G]la", "[]", "\{capo: 1}", `\[G]`, `a\`)) }
+  expect read(write(typed)) == typed
 }
 
 test "empty brackets are words, unless they come straight after a chord" {
@@ -187,4 +153,42 @@ test "all that's opened or pasted is a chord, a [] that makes one wait, or words
       expect words_of(cells) == words and lyric.chords_in(cells).size == parts.size - 1
     }
   }
+}
+
+table Trap   | text: Str {
+  open       | "["
+  close      | "]"
+  empty      | "[]"
+  chord_name | "G"
+  backslash  | `\`
+  brace      | "\{"
+  directive  | "\{title: x}"
+  title_line | "\{title: x}\n"
+  key_line   | "\{key: G}\n"
+  capo_line  | "\{capo: 1}\n"
+}
+
+type Part = piece(Piece) | trap(Trap) | trap_with_chord(Trap)
+
+fn Part.cells(self) -> List<Cell> {
+  match self {
+    :piece(piece) => cells_from(piece.notation)
+    :trap(trap) => lyric.cells_of(trap.text)
+    :trap_with_chord(trap) => {
+      var cells = lyric.cells_of(trap.text)
+      lyric.pin(edit cells, 0, chord_named("A"))
+      cells
+    }
+  }
+}
+
+test "any song reads back as it was" (parts: List<Part>, title: Text, key: Key?, capo: Fret) {
+  cells = parts.flat_map(part => part.cells())
+  original = Song { title: song.tidy_title(title), stated_key: key, capo, cells }
+  expect read(write(original)) == original
+}
+
+test "any text can be read, and saving it again changes it no further" (text: Text) {
+  saved = write(read(text))
+  expect write(read(saved)) == saved
 }
