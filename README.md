@@ -1,24 +1,52 @@
 # Chords Above the Words
 
-A song sheet editor for the terminal. It pins each chord to a letter of the lyric, and keeps it there through rewriting, wrapping and changes of key. It can find the capo position that leaves the most chords you know, and it prints a plain text sheet:
+This is a song sheet editor for the terminal, for someone who leads a singalong. It pins each chord to a letter of the lyric, and keeps it there through rewriting, wrapping and changes of key. It can find the capo position that leaves the most chords you know, and it prints a plain text sheet.
 
-    Amazing Grace
-    Key of Bb, capo 3 (play in G)
+## From a song to its sheet
+A song's file is text in the style of ChordPro, with each chord in square brackets just before its letter. These commands build the program as tmp/main, write a song and print its sheet:
 
-     G      G7         C         G
-    Amazing grace, how sweet the sound
+```sh
+stet build
+cat > grace.cho <<'END'
+{title: Amazing Grace}
 
-## Running it
-`stet build` makes the program, tmp/main.
+A[G]mazing [G7]grace, how [C]sweet the [G]sound
+END
+tmp/main grace.cho --print
+```
 
-    tmp/main grace.cho                       # edits the song, which needn't exist yet
-    tmp/main grace.cho --print --width 60    # writes the sheet to standard output
+```text
+Amazing Grace
+Key of G
 
-Type the words, move to a letter with the arrows or the mouse, press Ctrl-K, and type a chord such as `Am`, `Bb7` or `D/F#`. The song is saved as you go.
+ G      G7         C         G
+Amazing grace, how sweet the sound
+```
+
+The sheet is 72 columns wide, unless you add an option such as `--width 60`.
+
+To change the key or the capo, open the song in the editor with `tmp/main grace.cho`.
+
+1. Press Ctrl-T to list the keys. Press Up three times and then Enter, which shifts the song to Bb. Its chords are now Bb, Bb7 and Eb.
+2. Press Ctrl-O to list the capo positions. The editor has selected the one that leaves the most chords you know, which is fret 1 until you change the list of chords there. Press Enter to take it, or choose another with Up and Down first.
+3. Press Ctrl-Q to quit. The song is saved as you go.
+
+Now `tmp/main grace.cho --print` gives this sheet, which sounds in Bb:
+
+```text
+Amazing Grace
+Key of Bb, capo 1 (play in A)
+
+ A      A7         D         A
+Amazing grace, how sweet the sound
+```
+
+## Writing a song
+To start a new song, open a file that doesn't exist yet. Type the words, move to a letter with the arrows or the mouse, press Ctrl-K, type a chord such as `Am`, `Bb7` or `D/F#`, and press Enter.
 
 | Key | What it does |
 |-|-|
-| Ctrl-K, Ctrl-D | Put a chord over the letter at the cursor, or remove it |
+| Ctrl-K, Ctrl-D | Put a chord over the letter at the cursor, or remove it. With a selection, Ctrl-D removes all the chords in that |
 | Ctrl-R | Pin chord lines to the words under them: all of them, or those that hold a selected letter |
 | Ctrl-N | Close up the extra spaces: in the whole song, or in the lines that hold a selected letter |
 | Tab, Shift-Tab | Go to the next chord, or the one before |
@@ -32,9 +60,9 @@ Type the words, move to a letter with the arrows or the mouse, press Ctrl-K, and
 
 If you erase a chord's letter, the chord waits over a `_`, and the next word that you type there takes it.
 
-The song's file is text in the style of ChordPro, as in `A[G]mazing [G7]grace`. You can also paste such text into the editor. `[]` straight after a chord, as in `[D][] two`, makes that chord wait. Anywhere else it's words.
+You can also paste text that has chords in square brackets, as a song's file does. `[]` straight after a chord, as in `[D][] two`, makes that chord wait. Anywhere else it's words.
 
-It has limits:
+The editor has limits:
 - Lines are laid out from the left, so right-to-left lyrics aren't supported.
 - Closing the terminal under a `Not saved` warning loses your changes.
 - A list of known chords that can't be read stops the editor from opening.
@@ -49,7 +77,7 @@ When you open or paste such a sheet, its chord lines are only words. Ctrl-R pins
 - **A doubtful line** has other items too, but at least two names, and no fewer names than others. A name with two or more dashes after it, as in `G--- C--- D---`, counts as a name here, but its line is never a chord line. Ctrl-R leaves a doubtful line, quotes it after `Not read:`, and puts the cursor on the first one, for you to mend.
 - **A detail line** is one like `Capo 2`, `Capo: 2nd fret`, `Key of G`, `Key: G` or `Key of Bb, capo 3 (play in G)`. With nothing selected, in a song with no chords, key or capo yet, Ctrl-R reads one from above the first chord line: the first with a capo, or else the first. It sets what the line names, and moves no chord. If that's the second line and starts `Key of`, the first becomes the title, unless there is one. What was read goes, and so do any blank lines that are then at the top.
 
-It has limits:
+Ctrl-R has limits:
 - A lyric line that's only chord names, such as `A`, is taken for chords.
 - A tab is one space, so chords that were lined up with tabs will be over other letters.
 - A printed sheet's hyphens and wrapping stay in the words.
@@ -80,7 +108,7 @@ Besides the usual names, these songbook spellings may follow a root, at the prom
 | omit | no |
 | A slash between two numbers, the second perhaps with # or b, as in 7/9 and m7/b5 | 7(9) and m7(b5) |
 
-An o with no 7 isn't a chord, and nor is a double sharp or flat, or anything with two dashes in a row, such as the tablature `B-----3---`. After m, ma needs a number next, so Emma7 is a chord and Emma is a word.
+An o with no 7 isn't a chord, and nor is a double sharp or flat, or anything with two dashes in a row, such as the tablature `B-----3---`. Straight after m, the spelling ma needs a number next, so Emma is a word, though Emma7 and Emmaj are chords.
 
 For the capo advice, these also hold within any name, alone or together:
 - `sus` with no number after it is `sus4`.
@@ -91,11 +119,12 @@ For the capo advice, these also hold within any name, alone or together:
 A Δ with no number has a seventh, so CΔ#5 is Cmaj7#5. A + before a bracket sharpens the fifth, as in C7+(9).
 
 The advice has limits:
-- It may take other spellings, such as A7(9) and A9, for different chords.
+- It may take other spellings, such as A7(9) and A9, for different chords, and so miss the best fret unless your list spells a chord as the song does.
 - C(9) counts as C9, though some songbooks mean Cadd9.
 - Since `maj6` is `6` within any name, C7M(6) counts as C7(6), and CΔ6 as C6.
 
-No list can be complete. Anything else in square brackets is kept as words, and so is a `{key: …}` line further down, since a song has one key. **A shift or a capo leaves those as they are.** When it moves the chords, the editor says `Not shifted:` and then each different one of these, as far as they fit on the line:
+## What a shift leaves
+No list of spellings can be complete. Anything in square brackets that isn't a chord is kept as words, and so is a `{key: …}` line further down, since a song has one key. **A shift or a capo leaves those as they are.** When it moves the chords, the editor says `Not shifted:` and then each different one of these, as far as they fit on the line:
 - Each chord line, doubtful line and detail line among the words, in quotes.
 - Words in square brackets, within one line, that start with a capital from A to H, perhaps after spaces or a `(`. It leaves out those that start with a word of three or more letters that ends at a space, a colon or the closing bracket, such as `[Chorus]` and `[Bridge 2]`.
 - Words in square brackets that would be chords with one b less, or with B for H, such as `[Bbb]` and `[Hmi]`.
@@ -104,43 +133,24 @@ No list can be complete. Anything else in square brackets is kept as words, and 
 Ctrl-V gives the same notice for the pasted text alone, if the song has moved since the copy by other than whole octaves.
 
 ## What's proved
-These rules are proved of the editor's commands, whenever they finish. That each key and dialog gives the right command is only tested. A chord here is one that's pinned or waiting, and not a name among the words.
+These rules are proved of the editor's commands, whenever they finish. A chord here is one that's pinned or waiting, and not a name among the words. `stet prove --list-claims` gives these claims in full, and some lesser ones.
 
-- **Editing.** Typing, erasing, cutting, pasting and pinning or removing a chord leave every letter elsewhere under the chord that it had. They leave the title, the capo and any key that you've set alone. Moving the cursor changes nothing in the song.
-  - Typing puts just that character in the words, in place of any selection, and loses no chord.
-  - Backspace and Delete take the selection, or else at most one letter, line break or waiting chord. Erasing a letter with nothing selected loses no chord.
-  - Ctrl-K puts the chord at the cursor, and Ctrl-D removes every chord in the selection or at the cursor. Neither changes the words.
-  - Cutting and copying put the selection or the cursor's line on the clipboard, with its chords.
-- **Ctrl-V** puts in just the letters that were copied. Their chords move as far as shifts and the capo have moved the song's since the copy. If they move, they're spelled for the song's key, or for their own if it has none.
-  - The editor keeps a count of that distance. Pasting, Ctrl-E, Ctrl-R and Ctrl-N are proved to leave it alone. That other edits do too, and that undo and redo bring it back, is only tested.
-- **Ctrl-R** is proved for one line at a time. Finding the chords in a chord line, and putting the lines together again, are only tested.
-  - The chords that it finds all go, in order, to their own line or the next. Each letter there gets the first chord that starts in its columns, and the other chords wait.
-  - Pinning doesn't change the words under a chord line, a line that already has a chord, or any line that neither gives nor gets chords.
-  - Ctrl-R also removes the lines that it reads the title, key and capo from, and blank lines at the top. That it removes no others with them is only tested.
-  - It never replaces a title. If there's a selection, or the song already has a chord, a key or a capo, it leaves the title, the key that you've set and the capo alone.
-- **Ctrl-N** removes nothing but spaces, and never joins two words or two lines. Which characters count as spaces is only tested.
-  - Each chord stays over its letter, or over a space between the same letters, or waits where it did.
-  - It doesn't change a chord line, a doubtful line, or words just under one that has no label. Telling the kinds of line apart is only tested.
-  - With a selection, it changes only the lines that hold a selected letter, and the selection ends.
-  - In each other line that it's asked to close up, each space that's left has a chord, or stands alone between two words. If that was already so, the line doesn't change.
-  - Its count is how many fewer spaces there are. It leaves the title, the capo and any key that you've set alone.
-- **Wrapping** gives each letter and its chord one column in one row, and leaves none out. Letters don't overlap, chords have a space between them, and nothing crosses the margin unless it's too wide for a row of its own.
-- **Dividing rows into pages** keeps them all, in order, and each row's chords with its words. No page gets more than 60 lines.
-- **Transposing** moves every root and bass note by the same number of semitones. It changes neither the words, the title nor the rest of a chord's name, such as m7. The song's key moves as far, whether you set it or it's guessed, and the heading names that key. With a capo, the key that's heard has its usual name, such as Bb and not A#.
-- **Spelling.** After a shift or a change of capo, the chords are spelled for the key that the song then has. A note of its scale is never a sharp in a flat key, or a flat in any other. Outside the scale, a root on a black key is spelled by its place in the key, and such a bass note by its interval above the root.
-- **The capo.** Moving it doesn't change the pitch at which any chord sounds. The advice counts each of the song's different chords once, and no fret leaves more that you know than the one suggested.
-  - Which names mean the same chord is only tested, and the editor misses some. So it may miss the best fret unless your list spells a chord as the song does.
-- **Files.** Opening a song writes nothing, and a song only counts as saved once its file has been written. That what's written is the whole song is only tested.
+- **Editing.** Typing, erasing, cutting, pasting and pinning or removing a chord leave every letter elsewhere under the chord that it had, and leave the title, the capo and any key that you've set alone. Typing loses no chord, and nor does erasing a letter with nothing selected.
+- **Ctrl-V** puts in just the letters that were copied, and moves their chords by the editor's count of how far shifts and the capo have moved the song since. If they move, they're spelled for the song's key, or for their own if it has none.
+- **Ctrl-R**, for one line at a time, puts all the chords that it finds, in order, on their own line or the next. Each letter there gets the first chord that starts in its columns, and the others wait. Pinning doesn't change the words under a chord line, or a line that already has a chord. Ctrl-R never replaces a title, a capo or a key that you've set.
+- **Ctrl-N** removes nothing but spaces, never joins two words or two lines, and keeps each chord in its place. It doesn't change a chord line, a doubtful line, the words just under one that has no label, or a line that a selection leaves out. In the other lines, each space that's left has a chord or stands alone between two words.
+- **Wrapping** gives each letter and its chord one column in one row, and leaves none out. Letters don't overlap, chords have a space between them, and nothing crosses the margin unless it's too wide for a row of its own. Dividing the rows into pages keeps them all, in order and whole, with at most 60 lines on a page.
+- **Transposing** moves every root and bass note, and the song's key, by the same number of semitones. It changes neither the words nor the rest of a chord's name. The chords are then spelled for the new key, so a note of its scale is never a sharp in a flat key, or a flat in any other.
+- **The capo** can be moved without changing the pitch at which any chord sounds. The advice counts each different chord once, and no fret leaves more that you know than the one suggested, provided that the editor can tell which names are the same chord.
+- **Files.** Opening a song writes nothing, and a song only counts as saved once its file has been written.
 
 ## What's only tested
-- Which command each key, click and dialog gives, and with what. That includes the capo dialog, which reads your list of chords and joins the proved parts of the advice together.
-- Where the cursor moves to and which letter it's on, which word takes a waiting chord, and undo and redo. That the cursor is inside the song is checked at run time.
-- That a pasted verse is still in tune after undo, redo and other edits. Generated sessions check that a song stays in one key through them all.
-- Splitting text into letters, and measuring letters and chords.
-- Choosing where to wrap and where to end a page, and turning rows into the text of the sheet and the screen. Generated songs are read back from both as a singer would read them, with wide letters, waiting chords, page breaks and scrolling. So it's only tested that words and verses stay whole.
-- Reading and writing the names of chords and keys, telling a chord's triad and fifth from its name, whether the guessed key is the one that a musician would name, and which spellings count as one chord, for the capo and for spelling. Chords are built up from their notes, to check that the spellings of each count as one, and that different notes never do.
-- For Ctrl-R: telling the kinds of line apart, finding a chord line's names and columns and what's left of it, which lines are chosen and which stand alone, joining the lines again, and reading the heading. Generated sheets are compared with a slow model, generated songs are printed and read back with Ctrl-R, and generated fingerings and tablature have to stay as they are. Its notices and the hint about it are tested by examples.
-- For Ctrl-N: that Ctrl-R then puts each chord where it would have, which letters are spaces, which kind of space is left, where the cursor goes, that one Ctrl-Z undoes it, and its notice. Generated lyrics and sheets are compared with slow models.
-- What the `Not shifted:` notice names, and when it's shown.
-- That a saved song reads back the same, which lines of a file are its heading, and that opening, pasting and saving lose no word or chord, or another program's lines.
-- When a song is saved, including on a failing disk and with two editors on one file, when Ctrl-S may overwrite another's change, and the name of the sheet's file.
+These parts are checked by examples, generated songs and sessions, and slow models. Some of the proved rules rely on them.
+
+- **The interface.** Tests cover which command each key, click and dialog gives, and with what, including how the capo dialog puts the advice together. They also cover the notices, where the cursor goes, which word takes a waiting chord, and undo and redo. That the cursor is inside the song is checked at run time.
+- **Pasting in tune.** Tests check that Ctrl-V's count is still right after undo, redo and other edits.
+- **Letters.** Tests cover splitting text into letters, measuring letters and chords, and which letters are spaces.
+- **Names.** Tests cover reading and writing the names of chords and keys, which spellings count as one chord, a chord's triad and fifth, and whether the guessed key is the one that a musician would name.
+- **Ctrl-R and Ctrl-N.** Tests cover telling the kinds of line apart. For Ctrl-R, they cover which lines it chooses, finding their chords and columns, joining the lines again, and reading and removing just the heading. For Ctrl-N, they cover which kind of space is left, and that Ctrl-R then puts each chord where it would have.
+- **The sheet and the screen.** Tests cover where a line wraps and a page ends, so that words and verses stay whole, and turning the rows into text.
+- **Saving.** Tests check that the whole song is written and reads back the same, and that opening, pasting and saving lose no word, chord or line from another program. They also cover when a song is saved or overwritten, even on a failing disk or with two editors on one file, and the name of the sheet's file.

@@ -227,6 +227,26 @@ test "--print writes the sheet, and needs no terminal" with scenarios {
   })
 }
 
+test "README.md's example goes from a song's file to its sheet, in a new key and with a capo"
+    with scenarios {
+  on_machine(() => {
+    words = "Amazing grace, how sweet the sound\n"
+    write_file(
+      "grace.cho",
+      "\{title: Amazing Grace}\n\nA[G]mazing [G7]grace, how [C]sweet the [G]sound\n",
+    )
+    expect run_command("grace.cho --print").stdout
+      == "Amazing Grace\nKey of G\n\n G      G7         C         G\n{words}"
+
+    process = open("grace.cho")
+    press(process, shift_by(3), "Bb     Bb7        Eb        Bb")
+    press(process, "{ctrl('o')}\r", "capo 1")
+    expect quit(process) == 0
+    expect run_command("grace.cho --print").stdout
+      == "Amazing Grace\nKey of Bb, capo 1 (play in A)\n\n A      A7         D         A\n{words}"
+  })
+}
+
 test "Ctrl-P writes the sheet to a text file, or says why it can't" with scenarios {
   on_machine(() => {
     process = open("song.cho --width 40")
