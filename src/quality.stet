@@ -202,9 +202,9 @@ pub fn fifth_of(quality: Quality) -> Accidental {
   if words.contains("#5") or words.contains("aug") { :sharp } else { :plain }
 }
 
-// The quality in the usual words, with no +, and with no bracket or aug in front of its third. Most
-// are so already. Only the others are respelled, which is too slow for every chord at each key
-// press.
+// The quality in the usual words, with no +, and with no bracket or aug in front of its third. The
+// usual spelling is always so, but it's too slow to get for every chord at each key press, and most
+// don't need it. Those keep a bracket or a comma that's in an odd place, as in m7b(5).
 fn plain_words(quality: Quality) -> Text {
   is_plain = not (quality.has('+') or quality.starts_with("(") or quality.starts_with("aug"))
   if is_plain { words_of(quality) } else { usual_spelling(quality) }
