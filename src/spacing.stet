@@ -79,7 +79,6 @@ pub fn close_up_lines(cells: [Cell], from: Size, to: Size, cursor: Size) -> (Lis
 
   lines = classify_lines(cells, from, to)
   var closed = rewritten(lines, 0, cursor)
-  proof one_line(closed.cells)
   for at in 1..lines.size {
     invariant contents(closed.cells) == contents(joined(lines_in(cells)[..at]))
     invariant are_closed_up(lines[..at], closed.cells)
